@@ -1,0 +1,37 @@
+// A melody, and how it's read from what someone types.
+import ./notes { Note }
+
+pub const most_notes = 32
+
+pub type Melody = List<Note> where 1 <= it.size <= most_notes
+
+pub type Mistake = empty | too_long(notes: Int) | not_a_note(word: Text)
+
+pub fn parse(text: Str) -> Melody fails Mistake {
+  var found = List<Note>()
+  for word in words(text) {
+    found.push(Note.parse(word) else fail Mistake.not_a_note(word))
+  }
+
+  if found.is_empty() { fail Mistake.empty }
+  if found.size > most_notes { fail Mistake.too_long(found.size) }
+  found
+}
+
+// Commas, bar lines and the no-break spaces of pasted text all separate notes, as spaces do.
+pub fn words(text: Str) -> List<Text> {
+  spaced = text.replace(",", " ").replace("|", " ").replace("\u{a0}", " ")
+  var found = List<Text>()
+  for word in spaced.words() { found.push(word) }
+  found
+}
+
+pub fn typed(tune: [Note]) -> Text { tune.map(note => note.typed()).join(" ") }
+
+pub fn Mistake.advice(self) -> Text {
+  match self {
+    :empty => "Type at least one note, such as C."
+    :too_long(count) => "That's {count} notes, and there's room for {most_notes}."
+    :not_a_note(word) => "“{word.first_bytes(16)}” isn't a note. Write C, F# or Bb3, in octaves 2 to 6, with spaces between."
+  }
+}

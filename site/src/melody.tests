@@ -1,0 +1,16 @@
+expect typed(parse(" c, d4 |\nE5\u{a0}. ")) == "C D E5 -"
+expect parse(" , ") fails :empty
+expect parse("C D H E") fails :not_a_note("H")
+expect parse("C ".repeat(32)).size == 32
+expect parse("C ".repeat(33)) fails :too_long(33)
+
+test "any melody reads back as it's typed" (tune: Melody) { expect parse(typed(tune)) == tune }
+
+test "any text gives a note for each word, or else some advice" (text: Text) {
+  tune = parse(text) catch mistake {
+    expect not mistake.advice().is_empty()
+    return
+  }
+
+  expect tune.size == words(text).size
+}
