@@ -1,0 +1,57 @@
+// Finds the spiral families by measuring. This file sees only where the seeds lie. It isn't told
+// the angle, and it knows nothing of Fibonacci numbers.
+import ./seeds { Point, seed_count }
+
+// A family is known by its number of arms, which is also how many seeds apart its neighbors are.
+pub type Family = Int where 1 <= it < seed_count
+
+// Evenly packed seeds are about 1.9 apart. The eye doesn't follow a line over a much wider gap.
+const reach = 2.6
+
+// A few stray pairs aren't a spiral, and the crowded center always has some.
+const least_pairs = 12
+const least_pairs_per_arm = 2
+
+// Two seeds are neighbors if they're within reach, and no third seed is nearer to both of them than
+// they are to each other. So three seeds in a row make two pairs, however tightly they're packed.
+pub fn are_neighbors(points: [Point], a: Point, b: Point) -> Bool {
+  gap = a.distance_squared(b)
+  gap <= reach * reach
+    and not points.any(third => third.distance_squared(a) < gap and third.distance_squared(b) < gap)
+}
+
+// This counts the pairs of neighbors that were planted `apart` seeds apart.
+pub spec fn pairs(points: [Point], apart: Int) -> Int {
+  range_list(apart, points.size)
+    .count(seed => are_neighbors(points, points[seed - apart], points[seed]))
+}
+
+pub fn count_pairs(points: [Point], apart: Family) -> Int {
+  claim result == pairs(points, apart)
+
+  var count = 0
+  for seed in apart..points.size {
+    if are_neighbors(points, points[seed - apart], points[seed]) { count += 1 }
+  }
+
+  count
+}
+
+pub spec fn is_family(points: [Point], arms: Int) -> Bool {
+  pairs(points, arms) >= 12 and pairs(points, arms) >= 2 * arms
+}
+
+// Lists the families, from the fewest arms to the most.
+pub fn families(points: [Point]) -> List<Family> {
+  claim every arms in 1..seed_count { result.has(arms) == is_family(points, arms) }
+  claim every i in 1..result.size { result[i - 1] < result[i] }
+
+  var found = List<Family>()
+  for arms in 1..seed_count {
+    if count_pairs(points, arms) >= max(least_pairs, least_pairs_per_arm * arms) {
+      found.push(arms)
+    }
+  }
+
+  found
+}

@@ -1,0 +1,62 @@
+import ./angles { Angle }
+import ./seeds
+
+fn families_at(angle: Angle) -> List<Family> { families(seeds.places(angle)) }
+
+test "the golden angle gives Fibonacci numbers, and the Lucas angle gives Lucas numbers" {
+  expect families_at(angles.golden) == [8, 13, 21, 34, 55]
+  expect families_at(99_502) == [7, 11, 18, 29, 47]
+}
+
+// The figures in the next two tests were worked out by a separate program.
+test "a small nudge regroups the spirals" {
+  expect families_at(137_608) == [8, 13, 21, 34]
+  expect families_at(137_408) == [8, 13, 21, 55]
+  expect families_at(138_000) == [5, 8, 13, 60]
+  expect families_at(136_508) == [8, 29]
+}
+
+test "the pairs of neighbors are counted" {
+  points = seeds.places(angles.golden)
+  aparts: List<Family> = [5, 8, 13, 21, 26, 34, 55]
+  expect aparts.map(apart => count_pairs(points, apart)) == [8, 22, 60, 163, 0, 298, 158]
+}
+
+test "a whole fraction of a turn gives spokes, and not their multiples" {
+  expect families_at(144_000) == [5]
+  expect families_at(120_000) == [3]
+  expect families_at(angles.widest) == [2]
+}
+
+test "the narrowest angle gives a single coil" { expect families_at(angles.narrowest) == [1] }
+
+test "the measuring works on seeds that aren't in a sunflower at all" {
+  rows_of_seven = List.filled_by(70, i => Point { x: F64(i % 7), y: F64(i / 7) * 1.1 })
+  expect families(rows_of_seven) == [1, 7]
+  expect families([]) == []
+}
+
+test "at any angle, most seeds' nearest neighbors are along a family that was found" (
+  angle: Angle,
+) {
+  set_time_limit(120s)
+  points = seeds.places(angle)
+  found = families(points)
+  var explained = 0
+  for seed in 0..seed_count {
+    apart = (nearest_to(points, seed) - seed).abs()
+    if found.any(family => family == apart) { explained += 1 }
+  }
+
+  expect explained > seed_count / 2
+}
+
+fn nearest_to(points: [Point], seed: Int) -> Int {
+  var nearest = seed, least = F64.infinity()
+  for other, point in points {
+    gap = point.distance_squared(points[seed])
+    if other != seed and gap < least { (nearest, least) = (other, gap) }
+  }
+
+  nearest
+}
