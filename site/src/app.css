@@ -1,0 +1,44 @@
+main {
+  display: grid;
+  grid-template-columns: minmax(0, 1fr);
+  gap: 1.4rem 1.5rem;
+  max-width: 110rem;
+  min-height: 100dvh;
+  margin: 0 auto;
+  padding: 1.25rem 1rem;
+  background: none;
+}
+
+h1 {
+  color: var(--primary-text);
+  font-size: 1.6rem;
+}
+
+header p {
+  margin-top: 0.3rem;
+  color: var(--muted-foreground);
+}
+
+.stage {
+  display: flex;
+  flex-direction: column;
+  align-items: center;
+  justify-content: center;
+  gap: 0.4rem;
+}
+
+@media (min-width: 50rem) {
+  main {
+    grid-template-columns: 19rem minmax(0, 1fr);
+    grid-template-rows: auto auto 1fr;
+    padding: 1.25rem 1.5rem;
+  }
+
+  .stage {
+    grid-area: 1 / 2 / -1;
+    position: sticky;
+    top: 1.25rem;
+    align-self: start;
+    min-height: calc(100dvh - 2.5rem);
+  }
+}

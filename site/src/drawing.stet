@@ -1,0 +1,35 @@
+// The sizes, shades and curves of the picture.
+import ./notes { Note }
+import ./seeds { Point, Seed }
+import ./sunflower { Sunflower }
+
+// The flower's head, with a little room round the outermost seeds.
+pub const head_radius = 21.2
+
+// Where a note stands among a melody's pitches, from 0 for the lowest to 1 for the highest. The
+// style sheet turns that into a color. Ranks keep close pitches as distinct as far ones.
+pub fn shade(note: Note, tune: [Note]) -> F64 {
+  pitch = note.pitch() else return 0.0
+  var lower = 0, higher = 0
+  for other in Set.of(tune.filter_map(it => it.pitch())) {
+    if other < pitch { lower += 1 }
+    if other > pitch { higher += 1 }
+  }
+
+  if lower + higher == 0 { 0.5 } else { (F64(lower) / F64(lower + higher)).round_to(3) }
+}
+
+// A seed is drawn smaller where its neighbors crowd it.
+pub fn seed_radius(flower: Sunflower, seed: Seed) -> F64 {
+  var least = F64.infinity()
+  for family in flower.families {
+    for other in [seed - family, seed + family] {
+      point = flower.points.get(other) else continue
+      least = min(least, point.distance_squared(flower.points[seed]))
+    }
+  }
+
+  (least.sqrt() * 0.46).clamp(0.36, 0.76).round_to(2)
+}
+
+pub fn coordinates(point: Point) -> Text { "{point.x.to_fixed(2)} {point.y.to_fixed(2)}" }
