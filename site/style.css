@@ -4,6 +4,7 @@
 
 :root {
   --font-heading: "Iowan Old Style", "Palatino Linotype", Palatino, Georgia, serif;
+  --gold: #f2b52b;
   --font-size: 0.875rem;
 }
 
@@ -30,4 +31,42 @@ h1, h2 {
 
 circle.shaded {
   fill: var(--note-color);
+}
+
+.panel {
+  display: flex;
+  flex-direction: column;
+  gap: 0.55rem;
+}
+
+.panel h2 {
+  font-size: 1.2rem;
+}
+
+.hint {
+  color: var(--muted-foreground);
+  font-size: 0.8rem;
+}
+
+.choices {
+  display: flex;
+  flex-wrap: wrap;
+  gap: 0.25rem;
+}
+
+.choices button {
+  min-height: 1.8rem;
+  padding: 0 0.6rem;
+  border-radius: 1rem;
+  font-size: 0.78rem;
+}
+
+button[aria-pressed="true"] {
+  border-color: var(--gold);
+  background: #3a3012;
+  color: #ffe7a3;
+}
+
+input[type="range"] {
+  width: 100%;
 }

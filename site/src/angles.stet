@@ -22,3 +22,12 @@ pub fn parse(text: Str) -> Angle? {
   number = try text.replace("°", "").replace(",", ".").trim().to_float()
   Angle.of(try (number * F64(degree)).round().to_int())
 }
+
+// These are worth a visit. The first three all turn up in real plants.
+pub table Landmark | title: Str | angle: Angle {
+  golden           | "Golden"   | 137_508
+  lucas            | "Lucas"    | 99_502
+  rare             | "Rare"     | 151_136
+  whirl            | "Whirl"    | 137_000
+  spokes           | "Spokes"   | 138_462
+}

@@ -27,6 +27,12 @@ header p {
   gap: 0.4rem;
 }
 
+.planting, .playing {
+  display: flex;
+  flex-direction: column;
+  gap: 1.4rem;
+}
+
 @media (min-width: 50rem) {
   main {
     grid-template-columns: 19rem minmax(0, 1fr);
@@ -40,5 +46,21 @@ header p {
     top: 1.25rem;
     align-self: start;
     min-height: calc(100dvh - 2.5rem);
+  }
+}
+
+@media (min-width: 72rem) {
+  main {
+    grid-template-columns: 19rem minmax(0, 1fr) 20.5rem;
+    grid-template-rows: auto 1fr;
+    column-gap: 0.75rem;
+  }
+
+  .stage {
+    grid-area: 1 / 2 / -1 / 3;
+  }
+
+  .playing {
+    grid-area: 1 / 3 / -1;
   }
 }

@@ -1,4 +1,7 @@
+import widgets/toasts
+import ./angle_panel { AnglePanel }
 import ./picture { Picture }
+import ./spiral_panel { SpiralPanel }
 
 view Page() {
   <main class="dark">
@@ -7,5 +10,8 @@ view Page() {
       <p>"Plant one melody, seed by seed, and hear the other tunes that its spirals find."</p>
     </header>
     <div class="stage"><Picture/></div>
+    <div class="planting"><AnglePanel/></div>
+    <div class="playing"><SpiralPanel/></div>
+    <toasts.ToastList/>
   </main>
 }

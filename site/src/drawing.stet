@@ -1,6 +1,7 @@
 // The sizes, shades and curves of the picture.
 import ./notes { Note }
 import ./seeds { Point, Seed }
+import ./spirals { Family }
 import ./sunflower { Sunflower }
 
 // The flower's head, with a little room round the outermost seeds.
@@ -33,3 +34,16 @@ pub fn seed_radius(flower: Sunflower, seed: Seed) -> F64 {
 }
 
 pub fn coordinates(point: Point) -> Text { "{point.x.to_fixed(2)} {point.y.to_fixed(2)}" }
+
+// An SVG path with a line for each pair of neighbors that counted toward a family.
+pub fn neighbor_lines(points: [Point], family: Family) -> Text {
+  var path = ""
+  for seed in family..points.size {
+    (inner, outer) = (points[seed - family], points[seed])
+    if spirals.are_neighbors(points, inner, outer) {
+      path.add("M{coordinates(inner)}L{coordinates(outer)}")
+    }
+  }
+
+  path
+}

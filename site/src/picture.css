@@ -14,3 +14,14 @@
   background: radial-gradient(#120b05, #241408);
   box-shadow: 0 0 1rem 0.3rem #241408;
 }
+
+path {
+  fill: none;
+  stroke-linecap: round;
+  stroke-linejoin: round;
+}
+
+.neighbors {
+  stroke: #ffe2a088;
+  stroke-width: 0.22;
+}

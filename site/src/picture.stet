@@ -15,6 +15,9 @@ pub view Picture() {
       role="img"
       aria-label="A sunflower of {seed_count} seeds, each colored by its note"
     >
+      if garden.family is some(family) {
+        <path class="neighbors" d={drawing.neighbor_lines(garden.flower.points, family)}/>
+      }
       for seed in 0..seed_count { <SeedDot seed={seed}/> }
     </svg>
   </div>

@@ -55,3 +55,12 @@ pub fn families(points: [Point]) -> List<Family> {
 
   found
 }
+
+// The family that stands in for `wanted`, which the angle may have taken away.
+pub fn closest(found: [Family], wanted: Family) -> Family? {
+  claim (result is none) == found.is_empty()
+  claim if result is some(family) { found.has(family) }
+  claim if found.has(wanted) { result == wanted }
+
+  found.min_by(family => (family - wanted).abs())
+}

@@ -60,3 +60,9 @@ fn nearest_to(points: [Point], seed: Int) -> Int {
 
   nearest
 }
+
+test "the closest family stands in for one that has gone, and a tie goes to fewer arms" {
+  expect closest([7, 11, 18, 29, 47], 34) == 29
+  expect closest([8, 29], 21) == 29
+  expect closest([5, 11], 8) == 5
+}

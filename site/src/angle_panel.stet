@@ -1,0 +1,54 @@
+// The controls for the angle.
+import widgets/toasts
+import ./angles { Landmark }
+import ./garden
+
+pub view AnglePanel() {
+  live angle = garden.flower.angle
+
+  <section class="panel" aria-labelledby="angle-title">
+    <h2 id="angle-title">"Nudge the angle"</h2>
+    <div class="nudges">
+      <Nudge change={-100} label="−0.1"/>
+      <Nudge change={-10} label="−0.01"/>
+      <input
+        aria-label="Angle in degrees"
+        inputmode="decimal"
+        autocomplete="off"
+        value="{angles.typed(@angle)}°"
+        on.change={enter_angle(value)}
+      />
+      <Nudge change={10} label="+0.01"/>
+      <Nudge change={100} label="+0.1"/>
+    </div>
+    <input
+      type="range"
+      aria-label="Sweep the angle"
+      aria-valuetext="{angles.typed(@angle)} degrees"
+      min={angles.narrowest}
+      max={angles.widest}
+      value={@angle}
+      on.input={garden.turn_to(value)}
+    />
+    <div class="choices" role="group" aria-label="Angles to try">
+      for landmark in Landmark.all {
+        <button aria-pressed={@angle == landmark.angle} on.click={garden.turn_to(landmark.angle)}>
+          {landmark.title}
+        </button>
+      }
+    </div>
+  </section>
+}
+
+view Nudge(change: Int, label: Str) {
+  live is_at_end = angles.nudged(garden.flower.angle, change) == garden.flower.angle
+
+  <button disabled={@is_at_end} on.click={garden.nudge(change)}>{label}</button>
+}
+
+fn enter_angle(text: Str) {
+  match angles.parse(text) {
+    some(angle) => garden.turn_to(angle)
+    none => toasts.show("Enter an angle from 1° to 180°.", kind: :warning)
+  }
+}

@@ -1,0 +1,48 @@
+import test_tabs { css, open_tab }
+
+with test_tabs
+
+const field = "Angle in degrees"
+
+test "nudging the angle regroups the spirals, and nudging back restores them" {
+  tab = open_tab("/")
+  expect tab.texts(css(".family")) == ["8", "13", "21", "34", "55"]
+  tab.click("−0.1")
+  expect tab.value(field) == "137.408°"
+  expect tab.texts(css(".family")) == ["8", "13", "21", "55"]
+  tab.click("+0.01")
+  expect tab.value(field) == "137.418°"
+  tab.click("+0.1")
+  tab.click("−0.01")
+  expect tab.attribute("Golden", "aria-pressed") == "true"
+  expect tab.texts(css(".family")) == ["8", "13", "21", "34", "55"]
+}
+
+test "an angle can be typed, swept or picked" {
+  tab = open_tab("/")
+  tab.type(field, "144")
+  tab.press("enter")
+  expect tab.value(field) == "144.000°" and tab.texts(css(".family")) == ["5"]
+  tab.type("Sweep the angle", "180000")
+  expect tab.texts(css(".family")) == ["2"]
+  expect tab.is_disabled("+0.01") and tab.is_enabled("−0.01")
+  tab.click("Lucas")
+  expect tab.texts(css(".family")) == ["7", "11", "18", "29", "47"]
+}
+
+test "an angle that can't be used is turned down, with a reason" {
+  tab = open_tab("/")
+  tab.type(field, each("", "wide", "222.5"))
+  tab.press("enter")
+  expect tab.value(field) == "137.508°"
+  expect tab.is_visible("Enter an angle from 1° to 180°.")
+}
+
+test "a seed moves with the angle, and keeps its note" {
+  tab = open_tab("/")
+  second = css(".seed:nth-of-type(2)")
+  expect tab.attribute(second, "data-note") == "C4"
+  tab.type("Sweep the angle", "90000")
+  expect tab.attribute(second, "cx") == "0" and tab.attribute(second, "cy") == "1.22"
+  expect tab.attribute(second, "data-note") == "C4"
+}

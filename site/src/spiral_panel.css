@@ -1,0 +1,26 @@
+.families {
+  display: flex;
+  gap: 0.25rem;
+}
+
+.family {
+  display: flex;
+  flex: 0 1 20%;
+  flex-direction: column;
+  gap: 0.15rem;
+  min-width: 0;
+  height: 5.2rem;
+  padding: 0.25rem;
+  font-size: 1.05rem;
+}
+
+.family svg {
+  width: min(100%, 3.2rem);
+  height: auto;
+  border-radius: 50%;
+  background: #1b1007;
+  fill: none;
+  stroke: var(--gold);
+  stroke-linecap: round;
+  stroke-width: 0.7;
+}

@@ -1,0 +1,29 @@
+// The spiral families that were measured.
+import ./drawing
+import ./garden
+import ./spirals { Family }
+
+pub view SpiralPanel() {
+  <section class="panel" aria-labelledby="spirals-title">
+    <h2 id="spirals-title">"Choose the spirals"</h2>
+    <p class="hint">"These families were measured from the seeds' neighbors."</p>
+    <div class="families" role="group" aria-label="Spiral families">
+      for family in garden.flower.families { <FamilyButton family={family}/> }
+    </div>
+    if garden.family is none { <p>"No spirals stand out at this angle. Try a nudge."</p> }
+  </section>
+}
+
+view FamilyButton(family: Family) {
+  <button
+    class="family"
+    aria-label="Family of {family}"
+    aria-pressed={garden.family == family}
+    on.click={garden.look_at(family)}
+  >
+    <svg viewBox="-21 -21 42 42" aria-hidden="true">
+      <path d={drawing.neighbor_lines(garden.flower.points, family)}/>
+    </svg>
+    "{family}"
+  </button>
+}
