@@ -1,5 +1,6 @@
 import widgets/toasts
 import ./angle_panel { AnglePanel }
+import ./melody_panel { MelodyPanel }
 import ./picture { Picture }
 import ./spiral_panel { SpiralPanel }
 
@@ -10,7 +11,7 @@ view Page() {
       <p>"Plant one melody, seed by seed, and hear the other tunes that its spirals find."</p>
     </header>
     <div class="stage"><Picture/></div>
-    <div class="planting"><AnglePanel/></div>
+    <div class="planting"><MelodyPanel/><AnglePanel/></div>
     <div class="playing"><SpiralPanel/></div>
     <toasts.ToastList/>
   </main>

@@ -1,12 +1,17 @@
 // The sunflower that the page shows.
 import ./angles { Angle }
-import ./melody
+import ./melody { Mistake, Preset }
+import ./notes { Note }
 import ./spirals { Family }
 import ./sunflower { Sunflower }
 
-const first_melody = melody.parse("A3 C D E G A G E - D C")
+const first_melody = melody.parse(Preset.meadow.notes)
 
 pub var flower = Sunflower(first_melody, angles.golden)
+
+// While the text has a mistake in it, the flower keeps the last melody that could be read.
+pub var melody_text: Text = Preset.meadow.notes
+pub var mistake: Mistake? = none
 
 // The choice is remembered while its family is away, so turning back brings it back.
 var wanted_family: Family = 21
@@ -21,3 +26,22 @@ pub fn turn_to(angle: Angle) {
 }
 
 pub fn nudge(change: Int) { turn_to(angles.nudged(@flower.angle, change)) }
+
+pub fn write_melody(text: Str) {
+  @melody_text = text
+  tune = melody.parse(text) catch found {
+    @mistake = found
+    return
+  }
+
+  @mistake = none
+  @flower.plant(tune)
+}
+
+pub fn add_note(note: Note) { write_melody("{@melody_text.trim()} {note.typed()}".trim()) }
+
+pub fn remove_last_note() {
+  var words = melody.words(@melody_text)
+  _ = words.pop()
+  write_melody(words.join(" "))
+}

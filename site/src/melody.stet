@@ -35,3 +35,11 @@ pub fn Mistake.advice(self) -> Text {
     :not_a_note(word) => "“{word.first_bytes(16)}” isn't a note. Write C, F# or Bb3, in octaves 2 to 6, with spaces between."
   }
 }
+
+// No preset's length shares a factor with 8 or 13, so those arms get to every one of its notes.
+pub table Preset | title: Str | notes: Str {
+  meadow         | "Meadow"   | "A3 C D E G A G E - D C"
+  sakura         | "Sakura"   | "A A B - A A B - A B C5 B A B A F E"
+  twinkle        | "Twinkle"  | "C C G G A A G - F F E E D D C"
+  scale          | "Scale"    | "C D E F G A B"
+}

@@ -14,3 +14,7 @@ test "any text gives a note for each word, or else some advice" (text: Text) {
 
   expect tune.size == words(text).size
 }
+
+test "every preset reads, and gives arms of 8 and 13 all of its notes" (preset: Preset) {
+  expect parse(preset.notes).size.gcd(8 * 13) == 1
+}

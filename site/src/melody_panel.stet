@@ -1,0 +1,57 @@
+// The controls for the melody.
+import ./garden
+import ./keyboard { Keyboard }
+import ./melody { Preset }
+import ./note_row { NoteRow }
+
+pub view MelodyPanel() {
+  live written = melody.words(garden.melody_text).size
+  live is_full = @written >= melody.most_notes
+
+  <section class="panel melody" aria-labelledby="melody-title">
+    <h2 id="melody-title">"Plant a melody"</h2>
+    <MelodyField/>
+    <NoteRow label="The planted melody" tune={garden.flower.melody}/>
+    <Keyboard disabled={@is_full} on.press={garden.add_note(value)}/>
+    <div class="edits">
+      <button class="ghost small" disabled={@is_full} on.click={garden.add_note(:rest)}>
+        "Add a rest"
+      </button>
+      <button class="ghost small" disabled={@written == 0} on.click={garden.remove_last_note()}>
+        "Remove last"
+      </button>
+      <button class="ghost small" disabled={@written == 0} on.click={garden.write_melody("")}>
+        "Clear"
+      </button>
+    </div>
+    <div class="choices" role="group" aria-label="Melodies to try">
+      for preset in Preset.all {
+        <button
+          aria-pressed={garden.melody_text == preset.notes}
+          on.click={garden.write_melody(preset.notes)}
+        >
+          {preset.title}
+        </button>
+      }
+    </div>
+  </section>
+}
+
+view MelodyField() {
+  <textarea
+    aria-label="Melody"
+    aria-describedby="melody-advice"
+    aria-invalid={garden.mistake is not none}
+    rows="1"
+    spellcheck="false"
+    autocomplete="off"
+    value={garden.melody_text}
+    on.input={garden.write_melody(value)}
+  ></textarea>
+  <p id="melody-advice" class="hint" class.mistake={garden.mistake is not none} role="status">
+    match garden.mistake {
+      some(mistake) => "{mistake.advice()} The melody below is still planted."
+      none => "Type notes such as C, F# or Bb3, with spaces between. A dash is a rest."
+    }
+  </p>
+}

@@ -1,0 +1,27 @@
+.notes {
+  display: flex;
+  flex-wrap: wrap;
+  gap: 2px;
+  margin: 0;
+  padding: 0;
+  list-style: none;
+}
+
+/* Higher notes sit higher, so a row shows the shape of its tune. */
+li {
+  display: grid;
+  place-items: center;
+  width: 1.35rem;
+  height: 1.35rem;
+  margin: 0.6rem 0 0;
+  border-radius: 50%;
+  background: var(--note-color);
+  color: #140b03;
+  font-size: 0.68rem;
+  font-weight: 600;
+  translate: 0 calc(var(--shade) * -0.6rem);
+}
+
+.deep {
+  color: #fff8e8;
+}
