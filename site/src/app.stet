@@ -1,5 +1,6 @@
 import widgets/toasts
 import ./angle_panel { AnglePanel }
+import ./ensemble_panel { EnsemblePanel }
 import ./melody_panel { MelodyPanel }
 import ./picture { Picture }
 import ./spiral_panel { SpiralPanel }
@@ -12,7 +13,7 @@ view Page() {
     </header>
     <div class="stage"><Picture/></div>
     <div class="planting"><MelodyPanel/><AnglePanel/></div>
-    <div class="playing"><SpiralPanel/></div>
+    <div class="playing"><SpiralPanel/><EnsemblePanel/></div>
     <toasts.ToastList/>
   </main>
 }

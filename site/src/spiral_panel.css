@@ -24,3 +24,29 @@
   stroke-linecap: round;
   stroke-width: 0.7;
 }
+
+.arms {
+  display: grid;
+  grid-template-columns: repeat(auto-fill, minmax(1.65rem, 1fr));
+  gap: 2px;
+}
+
+.arms button {
+  min-height: 0;
+  aspect-ratio: 1;
+  padding: 0;
+  border-radius: 50%;
+  font-size: 0.72rem;
+}
+
+.arms button[aria-pressed="true"] {
+  border-color: var(--seat);
+  background: var(--seat);
+  color: #101712;
+}
+
+@media (pointer: coarse) {
+  .arms {
+    grid-template-columns: repeat(auto-fill, minmax(2.3rem, 1fr));
+  }
+}

@@ -1,4 +1,6 @@
-// The spiral families that were measured.
+// The spiral families that were measured, and their arms.
+import ./arms { Arm }
+import ./band
 import ./drawing
 import ./garden
 import ./spirals { Family }
@@ -10,7 +12,16 @@ pub view SpiralPanel() {
     <div class="families" role="group" aria-label="Spiral families">
       for family in garden.flower.families { <FamilyButton family={family}/> }
     </div>
-    if garden.family is none { <p>"No spirals stand out at this angle. Try a nudge."</p> }
+    if garden.family is some(family) {
+      <p class="hint spacing">
+        "{family.with_noun("arm", "arms")}, each playing seeds {family} apart:"
+      </p>
+      <div class="arms" role="group" aria-label="Arms">
+        for first in 0..family { <ArmButton arm={Arm { family, first }}/> }
+      </div>
+    } else {
+      <p>"No spirals stand out at this angle. Try a nudge."</p>
+    }
   </section>
 }
 
@@ -25,5 +36,18 @@ view FamilyButton(family: Family) {
       <path d={drawing.neighbor_lines(garden.flower.points, family)}/>
     </svg>
     "{family}"
+  </button>
+}
+
+view ArmButton(arm: Arm) {
+  live seat = band.seat_on(arm)
+
+  <button
+    aria-label="Play {arm.title()}"
+    aria-pressed={@seat is not none}
+    style.--seat={@seat?.color}
+    on.click={band.toggle(arm)}
+  >
+    "{arm.first + 1}"
   </button>
 }

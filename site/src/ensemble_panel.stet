@@ -1,0 +1,53 @@
+// The chosen arms, and the tune that each one finds.
+import icons { Icon }
+import ./band
+import ./ensemble { Part }
+import ./garden
+import ./note_row { NoteRow }
+import ./strings { Instrument }
+
+pub view EnsemblePanel() {
+  <section class="panel" aria-labelledby="ensemble-title" tabindex="-1">
+    <h2 id="ensemble-title">"Hear what they find"</h2>
+    if band.parts.is_empty() {
+      <p class="hint">"No arms are chosen. Pick a number above, or a seed in the flower."</p>
+    }
+    for part in band.parts { <PartCard part={part}/> }
+  </section>
+}
+
+view PartCard(part: Part) {
+  live tune = garden.flower.tune_along(part.arm)
+  live length = garden.flower.melody.size
+
+  <article class="part" style.--seat={part.seat.color} aria-label={part.arm.title()}>
+    <header>
+      <div>
+        <h3>{part.arm.title()}</h3>
+        <p class="hint route">"Seeds {part.arm.route()}"</p>
+      </div>
+      <select
+        aria-label="Instrument for {part.arm.title()}"
+        value={part.instrument}
+        on.change={band.hand(part.seat, value)}
+      >
+        for instrument in Instrument.all {
+          <option value={instrument.name}>{instrument.title}</option>
+        }
+      </select>
+      <button
+        class="ghost icon small"
+        aria-label="Remove {part.arm.title()}"
+        on.click={band.remove(part.seat)}
+      >
+        <Icon name={icons.x}/>
+      </button>
+    </header>
+    <NoteRow label="Its tune" tune={@tune}/>
+    if @length > 1 and part.arm.family % @length == 0 {
+      <p class="hint drone">
+        "The melody's {@length} notes go evenly into {part.arm.family}, so every seed here is the same."
+      </p>
+    }
+  </article>
+}

@@ -1,0 +1,73 @@
+import test_tabs { BrowserTab, css, open_tab }
+
+with test_tabs
+
+const quartet: List<Text> = ["arm 1 of 8", "arm 4 of 13", "arm 2 of 21", "arm 12 of 34"]
+
+fn chosen(tab: BrowserTab) -> List<Text> {
+  tab.texts(css(".part h3")).map(title => title.lower_ascii())
+}
+
+fn tune_of(tab: BrowserTab, arm: Str) -> Text {
+  tab.texts(css(".part[aria-label='{arm}'] li")).join(" ")
+}
+
+test "each chosen arm shows its seeds and its tune" {
+  tab = open_tab("/")
+  tab.click("Scale")
+  expect chosen(tab) == quartet
+  expect tab.texts(css(".route")) == [
+    "Seeds 1, 9, 17 … 393",
+    "Seeds 4, 17, 30 … 394",
+    "Seeds 2, 23, 44 … 380",
+    "Seeds 12, 46, 80 … 386",
+  ]
+  expect tune_of(tab, "arm 1 of 8") == "C D E F G A B"
+  expect tune_of(tab, "arm 4 of 13") == "F E D C B A G"
+  expect tune_of(tab, "arm 2 of 21") == "D"
+  expect tab.texts(css(".drone"))
+    == ["The melody's 7 notes go evenly into 21, so every seed here is the same."]
+}
+
+test "an arm's button switches it on and off" {
+  tab = open_tab("/")
+  tab.click("Family of 13")
+  expect tab.count(css(".arms button")) == 13
+  expect tab.texts(css(".spacing")) == ["13 arms, each playing seeds 13 apart:"]
+  tab.click("Play arm 13 of 13")
+  expect chosen(tab) == quartet + ["arm 13 of 13"]
+  expect tab.texts(css(".arms [aria-pressed=true]")) == ["4", "13"]
+  tab.click("Play arm 13 of 13")
+  expect chosen(tab) == quartet
+}
+
+test "a seventh arm is turned down, with a reason" {
+  tab = open_tab("/")
+  for number in 5..=7 { tab.click("Play arm {number} of 21") }
+  expect chosen(tab) == quartet + ["arm 5 of 21", "arm 6 of 21"]
+  expect tab.is_visible("All 6 players are busy. Remove one to make room.")
+}
+
+test "a new angle gives a new ensemble, and the old angle brings back the old one" {
+  tab = open_tab("/")
+  tab.click("Lucas")
+  expect chosen(tab) == ["arm 1 of 7", "arm 4 of 11", "arm 2 of 18", "arm 12 of 29"]
+  tab.type("Instrument for arm 4 of 11", "Koto")
+  tab.click("Golden")
+  expect chosen(tab) == quartet
+  expect tab.value("Instrument for arm 4 of 13") == "koto"
+}
+
+test "switching off an arm that two players have come to share removes them both" {
+  tab = open_tab("/")
+  tab.type("Sweep the angle", "144000")
+  expect chosen(tab) == ["arm 1 of 5", "arm 4 of 5", "arm 2 of 5", "arm 2 of 5"]
+  tab.click("Play arm 2 of 5")
+  expect chosen(tab) == ["arm 1 of 5", "arm 4 of 5"]
+}
+
+test "with no arms left, the page says how to choose one" {
+  tab = open_tab("/")
+  for arm in quartet { tab.click("Remove {arm}") }
+  expect tab.is_visible("No arms are chosen. Pick a number above, or a seed in the flower.")
+}
