@@ -12,7 +12,12 @@ body {
   background: radial-gradient(circle at 50% 45%, #22301f, #101712 60%) fixed #101712;
 }
 
+h1, h2, h3, p {
+  margin: 0;
+}
+
 h1, h2 {
+  font-family: var(--font-heading);
   font-weight: 500;
 }
 
@@ -27,10 +32,6 @@ h1, h2 {
 
 .shaded.rest {
   --note-color: #43301f;
-}
-
-circle.shaded {
-  fill: var(--note-color);
 }
 
 .panel {

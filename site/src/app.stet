@@ -2,7 +2,7 @@ import widgets/toasts
 import ./angle_panel { AnglePanel }
 import ./ensemble_panel { EnsemblePanel }
 import ./melody_panel { MelodyPanel }
-import ./picture { Picture }
+import ./picture { Caption, Picture }
 import ./spiral_panel { SpiralPanel }
 
 view Page() {
@@ -11,7 +11,7 @@ view Page() {
       <h1>"Sunflower Spiral Player"</h1>
       <p>"Plant one melody, seed by seed, and hear the other tunes that its spirals find."</p>
     </header>
-    <div class="stage"><Picture/></div>
+    <div class="stage"><Picture/><Caption/></div>
     <div class="planting"><MelodyPanel/><AnglePanel/></div>
     <div class="playing"><SpiralPanel/><EnsemblePanel/></div>
     <toasts.ToastList/>

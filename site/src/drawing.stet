@@ -1,4 +1,6 @@
 // The sizes, shades and curves of the picture.
+import ./angles { Angle }
+import ./arms { Arm }
 import ./notes { Note }
 import ./seeds { Point, Seed }
 import ./spirals { Family }
@@ -46,4 +48,21 @@ pub fn neighbor_lines(points: [Point], family: Family) -> Text {
   }
 
   path
+}
+
+// A point on the smooth spiral through an arm's seeds, `steps` seeds out from its first.
+pub fn along(arm: Arm, angle: Angle, steps: F64) -> Point {
+  // Of all the ways to turn from one seed to the next, the eye follows the shortest.
+  turn = (F64(arm.family) * angles.degrees(angle) + 180.0).floor_mod(360.0) - 180.0
+  distance = seeds.distance_from_center(F64(arm.first) + steps * F64(arm.family))
+  seeds.polar(distance, F64(arm.first) * angles.degrees(angle) + steps * turn)
+}
+
+const lines_per_step = 4
+
+// An SVG path along an arm, from its first seed to its last.
+pub fn curve(arm: Arm, angle: Angle) -> Text {
+  lines = (arm.seeds().size - 1) * lines_per_step
+  corners = List.filled_by(lines + 1, i => along(arm, angle, F64(i) / F64(lines_per_step)))
+  "M{corners.map(coordinates).join("L")}"
 }

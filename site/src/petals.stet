@@ -2,7 +2,7 @@
 const petals_in_a_ring = 34
 
 pub view Petals() {
-  <svg class="petals" viewBox="-29 -29 58 58" aria-hidden="true">
+  <svg class="petals" viewBox="-27.2 -27.2 54.4 54.4" aria-hidden="true">
     <defs>
       <linearGradient id="front-petal">
         <stop offset="0.1" stop-color="#b85c08"/>
@@ -26,7 +26,7 @@ view Ring(offset: F64) {
 
     // These sines vary the petals without a pattern that the eye can catch.
     lean = 6.0 * (place * 7.3).sin()
-    length = 0.93 + 0.07 * (place * 4.1).sin()
+    length = 0.76 + 0.04 * (place * 4.1).sin()
     <g transform="rotate({turn}) translate(20 0) rotate({lean}) scale({length} 1)">
       <path d="M0 -1C2.5 -2.4 6 -1.8 9 0C6 1.7 2.5 2.4 0 1Z"/>
       <path class="vein" d="M1 -0.4Q4 -0.8 7 -0.15M1 0.4Q4 0.7 6.4 0.25"/>

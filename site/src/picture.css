@@ -8,11 +8,16 @@
 
 .head {
   position: absolute;
-  inset: 13.5%;
-  width: 73%;
+  inset: 11%;
+  width: 78%;
   border-radius: 50%;
   background: radial-gradient(#120b05, #241408);
   box-shadow: 0 0 1rem 0.3rem #241408;
+}
+
+/* The seeds are dimmed a little, so that the chosen arms stand out. */
+.seed {
+  fill: color-mix(in oklab, var(--note-color) 66%, #3a1500);
 }
 
 path {
@@ -22,6 +27,10 @@ path {
 }
 
 .neighbors {
-  stroke: #ffe2a088;
-  stroke-width: 0.22;
+  stroke: #ffdf94b0;
+  stroke-width: 0.11;
+}
+
+.caption {
+  text-align: center;
 }

@@ -1,4 +1,7 @@
 // The picture of the sunflower.
+import ./band
+import ./pointing
+import ./trails { Trails }
 import ./drawing { head_radius }
 import ./garden
 import ./petals { Petals }
@@ -14,11 +17,15 @@ pub view Picture() {
       viewBox="{-head_radius} {-head_radius} {width} {width}"
       role="img"
       aria-label="A sunflower of {seed_count} seeds, each colored by its note"
+      on.pointermove={pointing.move(event)}
+      on.pointerleave={pointing.leave()}
+      on.click={pointing.click(event)}
     >
+      for seed in 0..seed_count { <SeedDot seed={seed}/> }
       if garden.family is some(family) {
         <path class="neighbors" d={drawing.neighbor_lines(garden.flower.points, family)}/>
       }
-      for seed in 0..seed_count { <SeedDot seed={seed}/> }
+      <Trails/>
     </svg>
   </div>
 }
@@ -36,4 +43,15 @@ view SeedDot(seed: Seed) {
     r={drawing.seed_radius(garden.flower, seed)}
     data-note={@note.title()}
   />
+}
+
+pub view Caption() {
+  <p class="caption hint">
+    if pointing.seed is some(seed) and pointing.arm is some(arm) {
+      verb = if band.seat_on(arm) is none { "add" } else { "remove" }
+      "Seed {seed + 1} is {garden.flower.note(seed).title()}. Click to {verb} {arm.title()}."
+    } else {
+      "Pick a seed to add its arm."
+    }
+  </p>
 }

@@ -17,3 +17,12 @@ test "the second seed is drawn a golden angle from the first" {
   second = css(".seed:nth-of-type(2)")
   expect tab.attribute(second, "cx") == "-0.9" and tab.attribute(second, "cy") == "0.83"
 }
+
+test "a chosen arm is drawn on its own seeds, with their notes" {
+  tab = open_tab("/")
+  tab.click("Scale")
+  beads = ".trail[data-arm='arm 12 of 34'] .bead"
+  expect tab.texts(css(beads)).join(" ") == "G F E D C B A G F E D C"
+  innermost = css(".trail[data-arm='arm 2 of 21'] .bead:first-child")
+  expect tab.attribute(innermost, "transform")?.starts_with("translate(-0.9 0.83)") == true
+}

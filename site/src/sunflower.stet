@@ -6,6 +6,8 @@ import ./notes { Note }
 import ./seeds { Point, Seed, seed_count }
 import ./spirals { Family }
 
+const pointing_reach = 1.6
+
 pub type Sunflower {
   pub readonly melody: Melody,
   pub readonly angle: Angle,
@@ -49,4 +51,15 @@ pub fn Sunflower.tune_along(self, arm: Arm) -> List<Note> {
   var tune = arm.seeds().map(seed => @note(seed))
   tune.truncate(min(tune.size, @melody.size / @melody.size.gcd(arm.family)))
   tune
+}
+
+// The seed that someone means by pointing here, or none if they're pointing at a bare patch.
+pub fn Sunflower.seed_near(self, spot: Point) -> Seed? {
+  var nearest: Seed? = none, least = pointing_reach * pointing_reach
+  for seed in 0..seed_count {
+    gap = @points[seed].distance_squared(spot)
+    if gap < least { (nearest, least) = (seed, gap) }
+  }
+
+  nearest
 }

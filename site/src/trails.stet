@@ -1,0 +1,50 @@
+// The arms, as they're drawn over the seeds.
+import ./arms { Arm }
+import ./band
+import ./drawing
+import ./garden
+import ./pointing
+import ./seeds { Seed }
+
+// The curves all come first, so that none is drawn across another arm's notes.
+pub view Trails() {
+  for part in band.parts {
+    <path
+      class="curve"
+      style.--seat={part.seat.color}
+      d={drawing.curve(part.arm, garden.flower.angle)}
+    />
+  }
+  for part in band.parts {
+    <g class="trail" style.--seat={part.seat.color} data-arm={part.arm.title()}>
+      <Beads arm={part.arm}/>
+    </g>
+  }
+  if pointing.arm is some(arm) {
+    <g class="preview">
+      <path class="curve" d={drawing.curve(arm, garden.flower.angle)}/>
+      <Beads arm={arm}/>
+    </g>
+  }
+}
+
+view Beads(arm: Arm) {
+  for seed in arm.seeds() { <Bead seed={seed}/> }
+}
+
+view Bead(seed: Seed) {
+  live note = garden.flower.note(seed)
+  live point = garden.flower.points[seed]
+
+  // A bead is drawn large and scaled down, since browsers round tiny font sizes.
+  live scale = drawing.seed_radius(garden.flower, seed) / 10.0
+
+  <g
+    class="bead"
+    class.rest={@note is :rest}
+    transform="translate({@point.x.round_to(2)} {@point.y.round_to(2)}) scale({@scale})"
+  >
+    <circle r="10.5"/>
+    <text y="4.3">{@note.symbol()}</text>
+  </g>
+}
