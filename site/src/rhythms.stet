@@ -1,0 +1,44 @@
+// When each arm is plucked. Time is counted in ticks.
+import ./arms { Arm }
+
+pub const ticks_per_beat = 16
+const half_beat = ticks_per_beat / 2
+
+// Notes that come any quicker than this would blur.
+const shortest_stride = 6
+
+// An arm waits about a tick for each seed that it skips, so the playheads spread outward together,
+// as the flower grew. `free` keeps that exactly, which sets 8 against 13 against 21. `steady`
+// rounds it to half beats.
+pub table Rhythm | title: Str {
+  steady         | "On the beat"
+  free           | "As it grew"
+}
+
+// The ticks from one of an arm's notes to the next.
+pub fn Rhythm.stride(self, arm: Arm) -> Int {
+  claim result >= shortest_stride
+
+  match self {
+    :steady => max(1, (arm.family + half_beat / 2) / half_beat) * half_beat
+    :free => shortest_stride.ceil_div(arm.family) * arm.family
+  }
+}
+
+// An arm that starts farther out comes in later, so a family's arms are strummed in turn.
+pub fn Rhythm.is_due(self, arm: Arm, tick: Int) -> Bool {
+  delay = match self {
+    :steady => arm.first / half_beat * half_beat
+    :free => arm.first
+  }
+
+  tick % @stride(arm) == delay % @stride(arm)
+}
+
+// A tempo is in beats a minute.
+pub type Tempo = Int where slowest <= it <= fastest
+
+pub const slowest = 50
+pub const fastest = 200
+
+pub fn seconds_per_tick(tempo: Tempo) -> F64 { 60.0 / F64(tempo * ticks_per_beat) }
