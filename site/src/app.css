@@ -24,7 +24,7 @@ header p {
   flex-direction: column;
   align-items: center;
   justify-content: center;
-  gap: 0.4rem;
+  gap: 0.7rem;
 }
 
 .planting, .playing {

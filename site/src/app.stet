@@ -1,9 +1,15 @@
 import widgets/toasts
+import widgets/tooltips
+import ./speaker { Speaker }
+import ./transport { Transport }
+import ./web_audio { WebAudio }
 import ./angle_panel { AnglePanel }
 import ./ensemble_panel { EnsemblePanel }
 import ./melody_panel { MelodyPanel }
 import ./picture { Caption, Picture }
 import ./spiral_panel { SpiralPanel }
+
+with Speaker = WebAudio {}
 
 view Page() {
   <main class="dark">
@@ -11,9 +17,10 @@ view Page() {
       <h1>"Sunflower Spiral Player"</h1>
       <p>"Plant one melody, seed by seed, and hear the other tunes that its spirals find."</p>
     </header>
-    <div class="stage"><Picture/><Caption/></div>
+    <div class="stage"><Picture/><Caption/><Transport/></div>
     <div class="planting"><MelodyPanel/><AnglePanel/></div>
     <div class="playing"><SpiralPanel/><EnsemblePanel/></div>
     <toasts.ToastList/>
+    <tooltips.Tooltips/>
   </main>
 }

@@ -3,6 +3,8 @@ import ./garden
 import ./keyboard { Keyboard }
 import ./melody { Preset }
 import ./note_row { NoteRow }
+import ./notes { Note }
+import ./playback
 
 pub view MelodyPanel() {
   live written = melody.words(garden.melody_text).size
@@ -12,7 +14,7 @@ pub view MelodyPanel() {
     <h2 id="melody-title">"Plant a melody"</h2>
     <MelodyField/>
     <NoteRow label="The planted melody" tune={garden.flower.melody}/>
-    <Keyboard disabled={@is_full} on.press={garden.add_note(value)}/>
+    <Keyboard disabled={@is_full} on.press={play_in(value)}/>
     <div class="edits">
       <button class="ghost small" disabled={@is_full} on.click={garden.add_note(:rest)}>
         "Add a rest"
@@ -35,6 +37,11 @@ pub view MelodyPanel() {
       }
     </div>
   </section>
+}
+
+fn play_in(note: Note) {
+  garden.add_note(note)
+  playback.audition(note)
 }
 
 view MelodyField() {

@@ -1,0 +1,74 @@
+// Plays the performance in time.
+import widgets/toasts
+import ./band
+import ./drawing { head_radius }
+import ./garden
+import ./notes { Note }
+import ./performance { Performance, Pluck }
+import ./rhythms { Rhythm, Tempo }
+import ./speaker { Sound, Speaker }
+
+// Notes are sent this many seconds early, so that a busy page doesn't make them late.
+const lead = 0.15
+const least_lead = 0.06
+
+const widest_pan = 0.8
+
+pub var is_playing = false
+pub var tempo: Tempo = 104
+pub var rhythm = Rhythm.steady
+
+var progress = Performance()
+
+pub fn set_tempo(wanted: Tempo) { @tempo = wanted }
+
+pub fn set_rhythm(wanted: Rhythm) { @rhythm = wanted }
+
+pub fn rewind() { @progress = Performance() }
+
+pub action play_or_pause() {
+  queue if running
+
+  if not @is_playing and await Speaker.wake() is not :ready {
+    toasts.show(
+      "This browser won't make sound, so the playheads will run silently.",
+      kind: :warning,
+    )
+  }
+
+  @is_playing = not @is_playing
+}
+
+// Sounds one note by itself.
+pub action audition(note: Note) {
+  overlap if running
+
+  pitch = note.pitch() else return
+  if await Speaker.wake() is :ready {
+    Speaker.play(Sound { instrument: :guitar, pitch, at: speaker.now() })
+  }
+}
+
+task keep_time {
+  run while @is_playing
+
+  var next_tick = speaker.now() + least_lead
+  loop {
+    // After a stall, the music carries on from where it was, and doesn't rush to catch up.
+    now = speaker.now()
+    if next_tick < now { next_tick = now + least_lead }
+    while next_tick < now + lead {
+      for pluck in @progress.advance(garden.flower, band.parts, @rhythm) { send(pluck, next_tick) }
+      next_tick += rhythms.seconds_per_tick(@tempo)
+    }
+
+    await sleep(25ms)
+  }
+}
+
+// A note comes from the side of the flower that its seed is on.
+fn send(pluck: Pluck, at: F64) {
+  pitch = pluck.note.pitch() else return
+  pan = widest_pan * garden.flower.points[pluck.seed].x / head_radius
+  Speaker.play(Sound { instrument: pluck.part.instrument, pitch, at, pan })
+}
