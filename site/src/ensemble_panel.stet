@@ -3,6 +3,7 @@ import icons { Icon }
 import ./band
 import ./ensemble { Part }
 import ./garden
+import ./lights
 import ./note_row { NoteRow }
 import ./strings { Instrument }
 
@@ -18,6 +19,7 @@ pub view EnsemblePanel() {
 
 view PartCard(part: Part) {
   live tune = garden.flower.tune_along(part.arm)
+  live sounding = lights.playhead(part).map(flash => flash.pluck.step() % @tune.size)
   live length = garden.flower.melody.size
 
   <article class="part" style.--seat={part.seat.color} aria-label={part.arm.title()}>
@@ -43,7 +45,7 @@ view PartCard(part: Part) {
         <Icon name={icons.x}/>
       </button>
     </header>
-    <NoteRow label="Its tune" tune={@tune}/>
+    <NoteRow label="Its tune" tune={@tune} sounding={@sounding}/>
     if @length > 1 and part.arm.family % @length == 0 {
       <p class="hint drone">
         "The melody's {@length} notes go evenly into {part.arm.family}, so every seed here is the same."

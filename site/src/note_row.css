@@ -25,3 +25,8 @@ li {
 .deep {
   color: #fff8e8;
 }
+
+.sounding {
+  z-index: 1;
+  box-shadow: 0 0 0 2px var(--seat), 0 0 0.7rem 2px var(--seat);
+}

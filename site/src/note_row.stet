@@ -3,7 +3,7 @@ import ./drawing
 import ./garden
 import ./notes { Note }
 
-pub view NoteRow(label: Str, tune: [Note]) {
+pub view NoteRow(label: Str, tune: [Note], sounding: Int? = none) {
   <ol class="notes" aria-label={label}>
     for i, note in tune key i {
       shade = drawing.shade(note, garden.flower.melody)
@@ -11,6 +11,7 @@ pub view NoteRow(label: Str, tune: [Note]) {
         class="shaded"
         class.rest={note is :rest}
         class.deep={shade < 0.2}
+        class.sounding={sounding == i}
         style.--shade={shade}
         title={note.title()}
       >

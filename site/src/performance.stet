@@ -8,6 +8,9 @@ import ./sunflower { Sunflower }
 
 pub data Pluck { part: Part, seed: Seed, note: Note }
 
+// How many seeds out along its arm the pluck is.
+pub fn Pluck.step(self) -> Int { @seed / @part.arm.family }
+
 // This is the seed that a player last plucked.
 type Playhead { arm: Arm, seed: Seed }
   claim @arm.has(@seed)

@@ -6,10 +6,19 @@
   user-select: none;
 }
 
-.head {
+.head, .moving {
   position: absolute;
   inset: 11%;
   width: 78%;
+}
+
+.moving {
+  overflow: visible;
+  pointer-events: none;
+  will-change: transform;
+}
+
+.head {
   border-radius: 50%;
   background: radial-gradient(#120b05, #241408);
   box-shadow: 0 0 1rem 0.3rem #241408;

@@ -1,5 +1,6 @@
 // The picture of the sunflower.
 import ./band
+import ./playheads { Playheads }
 import ./pointing
 import ./trails { Trails }
 import ./drawing { head_radius }
@@ -26,6 +27,10 @@ pub view Picture() {
         <path class="neighbors" d={drawing.neighbor_lines(garden.flower.points, family)}/>
       }
       <Trails/>
+    </svg>
+    // What moves has a layer of its own, so that the seeds aren't repainted at each frame.
+    <svg class="moving" viewBox="{-head_radius} {-head_radius} {width} {width}" aria-hidden="true">
+      <Playheads/>
     </svg>
   </div>
 }

@@ -3,6 +3,7 @@ import widgets/toasts
 import ./band
 import ./drawing { head_radius }
 import ./garden
+import ./lights { Flash }
 import ./notes { Note }
 import ./performance { Performance, Pluck }
 import ./rhythms { Rhythm, Tempo }
@@ -24,7 +25,10 @@ pub fn set_tempo(wanted: Tempo) { @tempo = wanted }
 
 pub fn set_rhythm(wanted: Rhythm) { @rhythm = wanted }
 
-pub fn rewind() { @progress = Performance() }
+pub fn rewind() {
+  @progress = Performance()
+  lights.clear()
+}
 
 pub action play_or_pause() {
   queue if running
@@ -66,9 +70,12 @@ task keep_time {
   }
 }
 
-// A note comes from the side of the flower that its seed is on.
 fn send(pluck: Pluck, at: F64) {
+  seconds = F64(@rhythm.stride(pluck.part.arm)) * rhythms.seconds_per_tick(@tempo)
+  lights.add(Flash { pluck, at, seconds })
   pitch = pluck.note.pitch() else return
+
+  // A note comes from the side of the flower that its seed is on.
   pan = widest_pan * garden.flower.points[pluck.seed].x / head_radius
   Speaker.play(Sound { instrument: pluck.part.instrument, pitch, at, pan })
 }

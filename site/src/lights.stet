@@ -1,0 +1,57 @@
+// What's being heard at this moment. Notes are sent to the speaker early, so each one is held
+// back here until it's due.
+import ./ensemble { Part, Seat }
+import ./performance { Pluck }
+import ./speaker
+
+// `at` is when the pluck sounds, and `seconds` is how long it is until that player's next one.
+pub data Flash { pluck: Pluck, at: F64, seconds: F64 }
+
+pub const glow_seconds = 1.6
+
+var waiting = List<Flash>()
+var latest = Map<Seat, Flash>()
+pub var glowing = List<Flash>()
+pub var now = 0.0
+
+pub fn add(flash: Flash) {
+  // A hidden tab gets no frames, so without this its flashes would pile up.
+  catch_up()
+  @waiting.push(flash)
+}
+
+pub fn clear() {
+  @waiting.clear()
+  @latest.clear()
+}
+
+// What a part last played, unless it has moved to another arm since.
+pub fn playhead(part: Part) -> Flash? {
+  flash = try @latest.get(part.seat)
+  if flash.pluck.part.arm == part.arm { flash } else { none }
+}
+
+fn catch_up() {
+  time = speaker.now()
+  for flash in @waiting.filter(it => it.at <= time) {
+    @latest[flash.pluck.part.seat] = flash
+    if flash.pluck.note is not :rest { @glowing.push(flash) }
+  }
+
+  @waiting.retain(flash => flash.at > time)
+  @glowing.retain(flash => flash.at > time - glow_seconds)
+  @now = time
+}
+
+live is_anything_moving = not @waiting.is_empty()
+  or not @glowing.is_empty()
+  or @latest.any((_, flash) => @now < flash.at + flash.seconds)
+
+task animate {
+  run while @is_anything_moving
+
+  loop {
+    _ = await Window.next_frame()
+    catch_up()
+  }
+}

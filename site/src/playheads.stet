@@ -1,0 +1,47 @@
+// The playheads, and the glow of the seeds that they've plucked.
+import ./band
+import ./drawing
+import ./garden
+import ./lights { Flash }
+
+pub view Playheads() {
+  for flash in lights.glowing key "{flash.pluck.part.seat.name} {flash.at}" {
+    <Glow flash={flash}/>
+  }
+  for part in band.parts {
+    if lights.playhead(part) is some(flash) { <Playhead flash={flash}/> }
+  }
+}
+
+view Glow(flash: Flash) {
+  live age = (lights.now - flash.at) / lights.glow_seconds
+  live point = garden.flower.points[flash.pluck.seed]
+
+  <g
+    class="glow"
+    style.--seat={flash.pluck.part.seat.color}
+    opacity={(1.0 - @age).powi(2)}
+    transform="translate({@point.x.round_to(2)} {@point.y.round_to(2)})"
+  >
+    <circle class="ripple" r={0.9 + 2.4 * @age.sqrt()}/>
+    <circle class="core" r="0.85"/>
+  </g>
+}
+
+// A playhead glides along its arm, and reaches each seed as that's plucked.
+view Playhead(flash: Flash) {
+  live arm = flash.pluck.part.arm
+  live is_at_rim = @arm.after(flash.pluck.seed) is none
+  live glide = if @is_at_rim { 0.0 } else { min(1.0, (lights.now - flash.at) / flash.seconds) }
+  live point = drawing.along(@arm, garden.flower.angle, F64(flash.pluck.step()) + @glide)
+
+  <g
+    class="playhead"
+    style.--seat={flash.pluck.part.seat.color}
+    data-arm={@arm.title()}
+    transform="translate({@point.x.round_to(2)} {@point.y.round_to(2)})"
+  >
+    <circle class="halo" r="1.3"/>
+    <circle class="ring" r="1.05"/>
+  </g>
+}

@@ -1,0 +1,46 @@
+import test_tabs { css, open_tab, wait }
+import ./listening { FakeSpeaker }
+import ./speaker { Speaker }
+
+with test_tabs, Speaker = FakeSpeaker {}
+
+test "a note is lit when it's heard, and not when it's sent" {
+  tab = open_tab("/")
+  tab.click("Scale")
+  tab.click("Play")
+
+  // The harp's second note is sent after 0.2 seconds, and heard after 0.35.
+  wait(300ms)
+  expect tab.texts(css(".sounding")) == ["C", "F", "D"]
+  expect tab.count(css(".glow")) == 3
+  wait(100ms)
+  expect tab.texts(css(".sounding")) == ["D", "F", "D", "G"]
+}
+
+test "after a pause, the glow fades and each playhead waits on its next seed" {
+  tab = open_tab("/")
+  tab.click("Play")
+  wait(100ms)
+  tab.click("Pause")
+  expect tab.count(css(".glow[transform='translate(-0.9 0.83)']")) == 1
+  wait(2s)
+  expect tab.count(css(".glow")) == 0
+  next = css(".seed:nth-of-type(23)")
+  (x, y) = (tab.attribute(next, "cx") else "", tab.attribute(next, "cy") else "")
+  expect tab.attribute(css(".playhead[data-arm='arm 2 of 21']"), "transform")
+    == "translate({x} {y})"
+  tab.click("Back to the center")
+  expect tab.count(css(".playhead")) == 0
+}
+
+test "a playhead doesn't stay on an arm that has gone" {
+  tab = open_tab("/")
+  tab.click("Play")
+  wait(1s)
+  tab.click("Pause")
+  expect tab.count(css(".playhead")) == 4
+  tab.click("−0.1")
+  expect tab.count(css(".playhead")) == 3
+  tab.click("Remove arm 1 of 8")
+  expect tab.count(css(".playhead")) == 2
+}
