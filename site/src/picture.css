@@ -22,6 +22,16 @@
   border-radius: 50%;
   background: radial-gradient(#120b05, #241408);
   box-shadow: 0 0 1rem 0.3rem #241408;
+  cursor: grab;
+  touch-action: none;
+}
+
+.over-seed {
+  cursor: pointer;
+}
+
+.twisting {
+  cursor: grabbing;
 }
 
 /* The seeds are dimmed a little, so that the chosen arms stand out. */

@@ -1,4 +1,5 @@
 // The picture of the sunflower.
+import ./angles
 import ./band
 import ./playheads { Playheads }
 import ./pointing
@@ -18,9 +19,13 @@ pub view Picture() {
       viewBox="{-head_radius} {-head_radius} {width} {width}"
       role="img"
       aria-label="A sunflower of {seed_count} seeds, each colored by its note"
+      class.over-seed={pointing.arm is not none}
+      class.twisting={pointing.is_twisting}
+      on.pointerdown={pointing.press(event)}
       on.pointermove={pointing.move(event)}
+      on.pointerup={pointing.release(event)}
+      on.pointercancel={pointing.cancel(event)}
       on.pointerleave={pointing.leave()}
-      on.click={pointing.click(event)}
     >
       for seed in 0..seed_count { <SeedDot seed={seed}/> }
       if garden.family is some(family) {
@@ -55,8 +60,11 @@ pub view Caption() {
     if pointing.seed is some(seed) and pointing.arm is some(arm) {
       verb = if band.seat_on(arm) is none { "add" } else { "remove" }
       "Seed {seed + 1} is {garden.flower.note(seed).title()}. Click to {verb} {arm.title()}."
+    } else if pointing.is_twisting {
+      counts = garden.flower.families.map(family => "{family}").join(", ")
+      "{angles.typed(garden.flower.angle)}° gives families of {counts}."
     } else {
-      "Pick a seed to add its arm."
+      "Pick a seed to add its arm, or drag one round to change the angle."
     }
   </p>
 }

@@ -4,10 +4,20 @@ import ./band
 import ./drawing { head_radius }
 import ./garden
 import ./seeds { Point }
+import ./twist { Twist }
+
+data Hold { pointer: Int, twist: Twist }
 
 var spot: Point? = none
+var hold: Hold? = none
 
-pub live seed = if @spot is some(spot) { garden.flower.seed_near(spot) } else { none }
+pub live is_twisting = @hold is some(hold) and hold.twist.is_drag
+
+pub live seed = if @spot is some(spot) and not @is_twisting {
+  garden.flower.seed_near(spot)
+} else {
+  none
+}
 
 // The arm that a click would switch on or off.
 pub live arm = if @seed is some(seed) and garden.family is some(family) {
@@ -23,11 +33,35 @@ fn spot_of(event: PointerEvent) -> Point {
   }
 }
 
-pub fn move(event: PointerEvent) { @spot = spot_of(event) }
+pub fn press(event: PointerEvent) {
+  if event.button != 0 or is_another_finger(event) { return }
+  @spot = spot_of(event)
+  @hold = Hold { pointer: event.id, twist: Twist(garden.flower.angle, spot_of(event)) }
+}
+
+pub fn move(event: PointerEvent) {
+  if is_another_finger(event) { return }
+  @spot = spot_of(event)
+  if edit @hold is some(hold) { hold.twist.move_to(spot_of(event)) }
+  if @hold is some(hold) and hold.twist.is_drag { garden.turn_to(hold.twist.angle()) }
+}
+
+pub fn release(event: PointerEvent) {
+  if @hold?.pointer != event.id { return }
+  if @arm is some(arm) { band.toggle(arm) }
+  @hold = none
+}
+
+// A drag that the browser interrupts is undone.
+pub fn cancel(event: PointerEvent) {
+  if @hold is some(hold) and hold.pointer == event.id {
+    garden.turn_to(hold.twist.angle_before)
+    @hold = none
+  }
+}
 
 pub fn leave() { @spot = none }
 
-pub fn click(event: PointerEvent) {
-  @spot = spot_of(event)
-  if @arm is some(arm) { band.toggle(arm) }
+fn is_another_finger(event: PointerEvent) -> Bool {
+  @hold is some(hold) and hold.pointer != event.id
 }

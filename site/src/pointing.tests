@@ -29,3 +29,31 @@ test "a click on a bare patch chooses nothing" {
   tab.pointer_up()
   expect tab.count(css(".part")) == 4
 }
+
+test "dragging a seed round changes the angle, and chooses no arm" {
+  tab = open_tab("/")
+  tab.point_at(css(".head"), 15.0, 0.0)
+  tab.pointer_down()
+  tab.point_at(css(".head"), 0.0, 15.0)
+  expect tab.is_visible("137.908° gives families of 8, 13, 47.")
+  tab.pointer_up()
+  tab.point_at(css(".head"), -15.0, 0.0)
+  expect tab.value("Angle in degrees") == "137.908°" and tab.count(css(".part")) == 4
+}
+
+test "a second finger is ignored, and an interrupted drag is undone" {
+  tab = open_tab("/")
+  tab.finger_down(css(".head"), 15.0, 0.0)
+  tab.finger_move(css(".head"), 0.0, 15.0)
+  tab.finger_down(css(".head"), -10.0, 0.0, finger: 2)
+  tab.finger_move(css(".head"), 0.0, -10.0, finger: 2)
+  tab.finger_up(finger: 2)
+  expect tab.value("Angle in degrees") == "137.908°"
+  tab.cancel_touch()
+  expect tab.value("Angle in degrees") == "137.508°" and tab.count(css(".part")) == 4
+
+  // A tap still works afterward, and leaves no preview behind.
+  tab.finger_down(css(".head"), seed_101.x, seed_101.y)
+  tab.finger_up()
+  expect tab.is_visible("Remove arm 17 of 21") and tab.count(css(".preview")) == 0
+}
