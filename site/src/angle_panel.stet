@@ -8,6 +8,9 @@ pub view AnglePanel() {
 
   <section class="panel" aria-labelledby="angle-title">
     <h2 id="angle-title">"Nudge the angle"</h2>
+    <p class="hint">
+      "Each seed is turned this far from the last. The spirals regroup, but every seed keeps its note."
+    </p>
     <div class="nudges">
       <Nudge change={-100} label="−0.1"/>
       <Nudge change={-10} label="−0.01"/>
@@ -16,6 +19,7 @@ pub view AnglePanel() {
         inputmode="decimal"
         autocomplete="off"
         value="{angles.typed(@angle)}°"
+        on.focus={garden.set_drifting(false)}
         on.change={enter_angle(value)}
       />
       <Nudge change={10} label="+0.01"/>
@@ -37,6 +41,15 @@ pub view AnglePanel() {
         </button>
       }
     </div>
+    <label>
+      <input
+        type="checkbox"
+        role="switch"
+        checked={garden.is_drifting}
+        on.change={garden.set_drifting(checked)}
+      />
+      "Let it drift"
+    </label>
   </section>
 }
 

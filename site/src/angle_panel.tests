@@ -1,4 +1,4 @@
-import test_tabs { css, open_tab }
+import test_tabs { css, open_tab, wait }
 
 with test_tabs
 
@@ -45,4 +45,23 @@ test "a seed moves with the angle, and keeps its note" {
   tab.type("Sweep the angle", "90000")
   expect tab.attribute(second, "cx") == "0" and tab.attribute(second, "cy") == "1.22"
   expect tab.attribute(second, "data-note") == "C4"
+}
+
+test "the angle drifts until someone takes it in hand" {
+  tab = open_tab("/")
+  tab.click("Let it drift")
+  wait(1s)
+  expect tab.value(field) == "137.528°"
+  (control, final) = each(("+0.01", "137.538°"), (field, "137.528°"), ("Let it drift", "137.528°"))
+  tab.click(control)
+  wait(1s)
+  expect tab.value(field) == final and not tab.is_checked("Let it drift")
+}
+
+test "a drift turns back at the end of the range" {
+  tab = open_tab("/")
+  tab.type("Sweep the angle", "179995")
+  tab.click("Let it drift")
+  wait(1s)
+  expect tab.value(field) == "179.985°"
 }

@@ -5,6 +5,7 @@ import ./transport { Transport }
 import ./web_audio { WebAudio }
 import ./angle_panel { AnglePanel }
 import ./ensemble_panel { EnsemblePanel }
+import ./keys
 import ./melody_panel { MelodyPanel }
 import ./picture { Caption, Picture }
 import ./spiral_panel { SpiralPanel }
@@ -12,13 +13,13 @@ import ./spiral_panel { SpiralPanel }
 with Speaker = WebAudio {}
 
 view Page() {
-  <main class="dark">
+  <main class="dark" on.keydown={keys.press(event)}>
     <header>
       <h1>"Sunflower Spiral Player"</h1>
       <p>"Plant one melody, seed by seed, and hear the other tunes that its spirals find."</p>
     </header>
     <div class="stage"><Picture/><Caption/><Transport/></div>
-    <div class="planting"><MelodyPanel/><AnglePanel/></div>
+    <div class="planting"><MelodyPanel/><AnglePanel/><keys.Legend/></div>
     <div class="playing"><SpiralPanel/><EnsemblePanel/></div>
     <toasts.ToastList/>
     <tooltips.Tooltips/>

@@ -1,0 +1,20 @@
+import test_tabs { open_tab }
+import ./listening { FakeSpeaker }
+import ./speaker { Speaker }
+
+with test_tabs, Speaker = FakeSpeaker {}
+
+test "keys play and nudge, except while a melody is being typed" {
+  tab = open_tab("/")
+  for key in ["p", "w", "w", "n"] { tab.press(key) }
+  expect tab.is_visible("Pause") and tab.value("Angle in degrees") == "137.518°"
+  tab.type("Melody", "pw")
+  expect tab.is_visible("Pause") and tab.value("Angle in degrees") == "137.518°"
+}
+
+test "holding the play key doesn't pause again" {
+  tab = open_tab("/")
+  tab.key_down("p")
+  tab.key_repeat("p")
+  expect tab.is_visible("Pause")
+}
