@@ -1,5 +1,6 @@
 import widgets/toasts
 import widgets/tooltips
+import ./sharing { ShareButton }
 import ./speaker { Speaker }
 import ./transport { Transport }
 import ./web_audio { WebAudio }
@@ -19,7 +20,11 @@ view Page() {
       <p>"Plant one melody, seed by seed, and hear the other tunes that its spirals find."</p>
     </header>
     <div class="stage"><Picture/><Caption/><Transport/></div>
-    <div class="planting"><MelodyPanel/><AnglePanel/><keys.Legend/></div>
+    <div class="planting">
+      <MelodyPanel/>
+      <AnglePanel/>
+      <footer class="row"><ShareButton/><keys.Legend/></footer>
+    </div>
     <div class="playing"><SpiralPanel/><EnsemblePanel/></div>
     <toasts.ToastList/>
     <tooltips.Tooltips/>

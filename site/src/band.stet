@@ -28,6 +28,8 @@ pub fn toggle(arm: Arm) {
   }
 }
 
+pub fn seat_all(take players: Ensemble) { @chosen = players }
+
 pub fn remove(seat: Seat) { @chosen.remove(seat) }
 
 pub fn hand(seat: Seat, instrument: Instrument) { @chosen.hand(seat, instrument) }

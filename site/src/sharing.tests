@@ -1,0 +1,46 @@
+import test_tabs { css, open_tab, wait }
+
+with test_tabs
+
+test "a copied link opens the same piece in a friend's browser" {
+  tab = open_tab("/")
+  tab.type("Melody", "F#3 - Bb")
+  tab.click("Remove arm 1 of 8")
+  tab.type("Instrument for arm 4 of 13", "Koto")
+  tab.type("Tempo", "72")
+  tab.click("As it grew")
+  tab.click("Lucas")
+  tab.click("Copy link")
+  expect tab.is_visible("Copied a link to this flower.")
+  link = tab.copied() else ""
+  expect link.starts_with("http") and link.ends_with(tab.address())
+
+  friend = open_tab(tab.address(), browser: "friend")
+  expect friend.value("Melody") == "F#3 - Bb" and friend.value("Angle in degrees") == "99.502°"
+  expect friend.value("Tempo") == "72" and friend.attribute("As it grew", "aria-pressed") == "true"
+  expect friend.count(css(".part")) == 3 and friend.value("Instrument for arm 4 of 11") == "koto"
+}
+
+test "a reload keeps the piece, even one with no arms" {
+  tab = open_tab("/?arms=sky.harp.1.8")
+  tab.click("Remove arm 1 of 8")
+  tab.click("+0.1")
+  wait(1s)
+  tab.reload()
+  expect tab.count(css(".part")) == 0 and tab.value("Angle in degrees") == "137.608°"
+}
+
+test "keeping the address doesn't disturb someone who's typing" {
+  tab = open_tab("/")
+  tab.type("Melody", "c d x")
+  wait(1s)
+  expect tab.address().starts_with("/?melody=C%20D&")
+  expect tab.is_focused("Melody") and tab.value("Melody") == "c d x"
+}
+
+test "a damaged link still opens a flower" {
+  tab = open_tab("/?melody=nonsense&angle=400&tempo=0&rhythm=polka")
+  expect tab.has_text(css("#melody-advice"), "“nonsense” isn't a note.")
+  expect tab.value("Angle in degrees") == "137.508°" and tab.value("Tempo") == "104"
+  expect tab.count(css(".part")) == 4
+}
