@@ -8,8 +8,12 @@
   --font-size: 0.875rem;
 }
 
+html {
+  background: #101712;
+}
+
 body {
-  background: radial-gradient(circle at 50% 45%, #22301f, #101712 60%) fixed #101712;
+  background: radial-gradient(circle 60vmin at 50% 45vh, #22301f, transparent);
 }
 
 h1, h2, h3, p {
@@ -60,6 +64,10 @@ h1, h2 {
   padding: 0 0.6rem;
   border-radius: 1rem;
   font-size: 0.78rem;
+}
+
+button {
+  align-items: center;
 }
 
 button[aria-pressed="true"] {

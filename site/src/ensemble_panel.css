@@ -28,6 +28,7 @@ h3::first-letter {
 }
 
 select {
+  width: 6.2rem;
   min-height: 1.9rem;
   padding-block: 0;
   font-size: 0.8rem;

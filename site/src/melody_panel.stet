@@ -12,8 +12,7 @@ pub view MelodyPanel() {
 
   <section class="panel melody" aria-labelledby="melody-title">
     <h2 id="melody-title">"Plant a melody"</h2>
-    <MelodyField/>
-    <NoteRow label="The planted melody" tune={garden.flower.melody}/>
+    <Presets/>
     <Keyboard disabled={@is_full} on.press={play_in(value)}/>
     <div class="edits">
       <button class="ghost small" disabled={@is_full} on.click={garden.add_note(:rest)}>
@@ -26,22 +25,28 @@ pub view MelodyPanel() {
         "Clear"
       </button>
     </div>
-    <div class="choices" role="group" aria-label="Melodies to try">
-      for preset in Preset.all {
-        <button
-          aria-pressed={garden.melody_text == preset.notes}
-          on.click={garden.write_melody(preset.notes)}
-        >
-          {preset.title}
-        </button>
-      }
-    </div>
+    // These grow with the melody. They come last, so that the keys don't move under a finger.
+    <MelodyField/>
+    <NoteRow label="The planted melody" tune={garden.flower.melody}/>
   </section>
 }
 
 fn play_in(note: Note) {
   garden.add_note(note)
   playback.audition(note)
+}
+
+view Presets() {
+  <div class="choices" role="group" aria-label="Melodies to try">
+    for preset in Preset.all {
+      <button
+        aria-pressed={garden.melody_text == preset.notes}
+        on.click={garden.write_melody(preset.notes)}
+      >
+        {preset.title}
+      </button>
+    }
+  </div>
 }
 
 view MelodyField() {

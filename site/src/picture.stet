@@ -64,7 +64,7 @@ pub view Caption() {
       counts = garden.flower.families.map(family => "{family}").join(", ")
       "{angles.typed(garden.flower.angle)}° gives families of {counts}."
     } else {
-      "Pick a seed to add its arm, or drag one round to change the angle."
+      "Pick a seed for its arm, or drag it to change the angle."
     }
   </p>
 }

@@ -3,8 +3,8 @@
   stroke: var(--seat);
   stroke-linecap: round;
   stroke-linejoin: round;
-  stroke-opacity: 0.85;
-  stroke-width: 0.17;
+  stroke-opacity: 0.6;
+  stroke-width: 0.13;
 }
 
 .preview {
