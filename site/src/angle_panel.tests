@@ -1,4 +1,6 @@
 import test_tabs { css, open_tab, wait }
+import ./looking { drawn_seeds }
+import ./seeds { Point }
 
 with test_tabs
 
@@ -38,13 +40,13 @@ test "an angle that can't be used is turned down, with a reason" {
   expect tab.is_visible("Enter an angle from 1° to 180°.")
 }
 
-test "a seed moves with the angle, and keeps its note" {
+test "the seeds move with the angle, and every one keeps its note" {
   tab = open_tab("/")
-  second = css(".seed:nth-of-type(2)")
-  expect tab.attribute(second, "data-note") == "C4"
+  before = drawn_seeds(tab)
   tab.type("Sweep the angle", "90000")
-  expect tab.attribute(second, "cx") == "0" and tab.attribute(second, "cy") == "1.22"
-  expect tab.attribute(second, "data-note") == "C4"
+  after = drawn_seeds(tab)
+  expect after[1].point == Point { x: 0.0, y: 1.22 } and after[1].note == "C4"
+  expect after.map(seed => seed.note) == before.map(seed => seed.note)
 }
 
 test "the angle drifts until someone takes it in hand" {

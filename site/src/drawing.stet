@@ -35,7 +35,19 @@ pub fn seed_radius(flower: Sunflower, seed: Seed) -> F64 {
   (least.sqrt() * 0.46).clamp(0.36, 0.76).round_to(2)
 }
 
-pub fn coordinates(point: Point) -> Text { "{point.x.to_fixed(2)} {point.y.to_fixed(2)}" }
+pub fn coordinates(point: Point) -> Text { "{point.x.round_to(2)} {point.y.round_to(2)}" }
+
+// An SVG path with a disc for each seed that has the note at this place in the melody.
+pub fn discs(flower: Sunflower, place: Int) -> Text {
+  var path = ""
+  for seed in place..seeds.seed_count by flower.melody.size {
+    radius = seed_radius(flower, seed)
+    path.add("M{coordinates(flower.points[seed])}m{-radius} 0")
+    path.add("a{radius} {radius} 0 0 0 {2.0 * radius} 0a{radius} {radius} 0 0 0 {-2.0 * radius} 0")
+  }
+
+  path
+}
 
 // An SVG path with a line for each pair of neighbors that counted toward a family.
 pub fn neighbor_lines(points: [Point], family: Family) -> Text {

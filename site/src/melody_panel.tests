@@ -1,4 +1,5 @@
 import test_tabs { BrowserTab, css, open_tab }
+import ./looking { drawn_seeds }
 
 with test_tabs
 
@@ -8,8 +9,8 @@ test "a typed melody is planted at once" {
   tab = open_tab("/")
   tab.type("Melody", "c f# bb3")
   expect planted(tab) == "C F♯ B♭"
-  expect tab.count(css(".seed[data-note='C4']")) == 134
-  expect tab.count(css(".seed[data-note='B♭3']")) == 133
+  expect drawn_seeds(tab).count(seed => seed.note == "C4") == 134
+  expect drawn_seeds(tab).count(seed => seed.note == "B♭3") == 133
 }
 
 test "a mistake is explained, and the last good melody stays until it's mended" {

@@ -35,17 +35,13 @@
 }
 
 /* The seeds are dimmed a little, so that the chosen arms stand out. */
-.seed {
+.seeds {
   fill: color-mix(in oklab, var(--note-color) 66%, #3a1500);
 }
 
-path {
+.neighbors {
   fill: none;
   stroke-linecap: round;
-  stroke-linejoin: round;
-}
-
-.neighbors {
   stroke: #ffdf94b0;
   stroke-width: 0.11;
 }

@@ -7,7 +7,7 @@ import ./trails { Trails }
 import ./drawing { head_radius }
 import ./garden
 import ./petals { Petals }
-import ./seeds { Seed, seed_count }
+import ./seeds { seed_count }
 
 const width = 2.0 * head_radius
 
@@ -27,7 +27,7 @@ pub view Picture() {
       on.pointercancel={pointing.cancel(event)}
       on.pointerleave={pointing.leave()}
     >
-      for seed in 0..seed_count { <SeedDot seed={seed}/> }
+      <Seeds/>
       if garden.family is some(family) {
         <path class="neighbors" d={drawing.neighbor_lines(garden.flower.points, family)}/>
       }
@@ -40,19 +40,17 @@ pub view Picture() {
   </div>
 }
 
-view SeedDot(seed: Seed) {
-  live note = garden.flower.note(seed)
-  live point = garden.flower.points[seed]
-
-  <circle
-    class="seed shaded"
-    class.rest={@note is :rest}
-    style.--shade={drawing.shade(@note, garden.flower.melody)}
-    cx={@point.x.round_to(2)}
-    cy={@point.y.round_to(2)}
-    r={drawing.seed_radius(garden.flower, seed)}
-    data-note={@note.title()}
-  />
+// The seeds of each note share one path. An element for each seed made turning too slow.
+view Seeds() {
+  for place, note in garden.flower.melody key place {
+    <path
+      class="seeds shaded"
+      class.rest={note is :rest}
+      style.--shade={drawing.shade(note, garden.flower.melody)}
+      d={drawing.discs(garden.flower, place)}
+      data-note={note.title()}
+    />
+  }
 }
 
 pub view Caption() {

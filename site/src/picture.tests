@@ -1,21 +1,27 @@
 import test_tabs { css, open_tab }
+import ./looking { drawn_seeds }
+import ./seeds { Point }
 
 with test_tabs
 
 test "the melody repeats across 400 seeds" {
-  tab = open_tab("/")
-  expect tab.count(css(".seed")) == 400
+  drawn = drawn_seeds(open_tab("/"))
+  expect drawn.size == 400
 
   // Eleven notes go into 400 seeds 36 times, and the first four get one more turn.
-  expect tab.count(css(".seed[data-note='A3']")) == 37
-  expect tab.count(css(".seed[data-note='E4']")) == 73
-  expect tab.count(css(".seed.rest")) == 36
+  expect drawn.count(seed => seed.note == "A3") == 37
+  expect drawn.count(seed => seed.note == "E4") == 73
+  expect drawn.count(seed => seed.note == "a rest") == 36
 }
 
 test "the second seed is drawn a golden angle from the first" {
+  expect drawn_seeds(open_tab("/"))[1].point == Point { x: -0.9, y: 0.83 }
+}
+
+test "seeds are colored by their pitch, and rests are set apart" {
   tab = open_tab("/")
-  second = css(".seed:nth-of-type(2)")
-  expect tab.attribute(second, "cx") == "-0.9" and tab.attribute(second, "cy") == "0.83"
+  expect tab.attribute(css(".seeds.rest"), "data-note") == "a rest"
+  expect tab.attribute(css(".seeds[data-note='A4']"), "style")?.contains("--shade: 1") == true
 }
 
 test "a chosen arm is drawn on its own seeds, with their notes" {

@@ -1,4 +1,5 @@
 import test_tabs { css, open_tab, wait }
+import ./looking { drawn_seeds }
 import ./listening { FakeSpeaker }
 import ./speaker { Speaker }
 
@@ -25,10 +26,9 @@ test "after a pause, the glow fades and each playhead waits on its next seed" {
   expect tab.count(css(".glow[transform='translate(-0.9 0.83)']")) == 1
   wait(2s)
   expect tab.count(css(".glow")) == 0
-  next = css(".seed:nth-of-type(23)")
-  (x, y) = (tab.attribute(next, "cx") else "", tab.attribute(next, "cy") else "")
+  next = drawn_seeds(tab)[22].point
   expect tab.attribute(css(".playhead[data-arm='arm 2 of 21']"), "transform")
-    == "translate({x} {y})"
+    == "translate({next.x} {next.y})"
   tab.click("Back to the center")
   expect tab.count(css(".playhead")) == 0
 }

@@ -1,0 +1,28 @@
+// Reads the seeds back from the picture, for tests to look at.
+import test_tabs { BrowserTab, css }
+import ./seeds { Point }
+
+pub data DrawnSeed { note: Text, point: Point }
+
+// They're put in order by their distance from the center.
+pub fn drawn_seeds(tab: BrowserTab) -> List<DrawnSeed> {
+  var found = List<DrawnSeed>()
+  for number in 1..=tab.count(css(".seeds")) {
+    path = css(".seeds:nth-of-type({number})")
+    note = tab.attribute(path, "data-note") else panic("seeds have a note")
+    discs = tab.attribute(path, "d") else panic("seeds have a shape")
+    for disc in discs[1..].split('M') {
+      found.push(DrawnSeed {
+        note,
+        point: center_of(disc) else panic("a disc starts at its center"),
+      })
+    }
+  }
+
+  found.sorted_by(seed => seed.point.x.hypot(seed.point.y).ordered_bits())
+}
+
+fn center_of(disc: Str) -> Point? {
+  (x, y) = disc.cut('m').0.cut(' ')
+  Point { x: try x.to_float(), y: try y?.to_float() }
+}
