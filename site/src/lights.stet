@@ -25,6 +25,11 @@ pub fn clear() {
   @latest.clear()
 }
 
+pub fn forget_all_but(parts: [Part]) {
+  @latest.retain((seat, _) => parts.any(part => part.seat == seat))
+  @waiting.retain(flash => parts.any(part => part.seat == flash.pluck.part.seat))
+}
+
 // What a part last played, unless it has moved to another arm since.
 pub fn playhead(part: Part) -> Flash? {
   flash = try @latest.get(part.seat)

@@ -19,6 +19,11 @@ pub type Performance { tick: Int = 0, playheads: Map<Seat, Playhead> = Map() }
 
 pub fn Performance.new() -> Performance { Performance {} }
 
+// Whoever next takes an empty seat starts from the center, even on the same arm.
+pub fn Performance.forget_all_but(edit self, parts: [Part]) {
+  @playheads.retain((seat, _) => parts.any(part => part.seat == seat))
+}
+
 // Moves one part's playhead on to its next seed.
 fn Performance.step(edit self, part: Part) -> Seed {
   // A playhead moves outward by exactly its family's count. It goes to the center only from the
@@ -60,8 +65,6 @@ pub fn Performance.advance(
 
   claim result.size == parts.count(part => rhythm.is_due(part.arm, old @tick))
 
-  // Whoever next takes an empty seat starts from the center, even on the same arm.
-  @playheads.retain((seat, _) => parts.any(part => part.seat == seat))
   tick = @tick
   var plucks = List<Pluck>()
   for part in parts {

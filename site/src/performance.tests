@@ -39,6 +39,7 @@ test "a player who changes instruments carries on" {
 test "an arm that's removed and chosen again starts from the center" {
   var performance = Performance()
   expect play(edit performance, [harp], 26) == [2, 15]
+  performance.forget_all_but([])
   expect play(edit performance, [], 1) == []
   expect play(edit performance, [harp], 13) == [2]
 }

@@ -53,6 +53,13 @@ pub action audition(note: Note) {
   }
 }
 
+task forget_empty_seats {
+  restart on band.parts
+
+  @progress.forget_all_but(band.parts)
+  lights.forget_all_but(band.parts)
+}
+
 task keep_time {
   run while @is_playing
 

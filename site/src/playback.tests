@@ -1,4 +1,4 @@
-import test_tabs { open_tab, wait }
+import test_tabs { css, open_tab, wait }
 import ./listening { FakeSpeaker, heard, pitches }
 
 with test_tabs, Speaker = FakeSpeaker {}
@@ -94,4 +94,19 @@ test "the page says so if it can't make sound" with Speaker = FakeSpeaker { is_w
   tab = open_tab("/")
   tab.click("Play")
   expect tab.is_visible("This browser won't make sound, so the playheads will run silently.")
+}
+
+test "an arm that's removed and chosen again during a pause starts from the center" {
+  tab = open_tab("/?melody=C+D+E&arms=sky.harp.1.8")
+  tab.click("Play")
+  wait(400ms)
+  tab.click("Pause")
+  expect tab.count(css(".playhead")) == 1
+  tab.click("Family of 8")
+  tab.click("Play arm 1 of 8")
+  tab.click("Play arm 1 of 8")
+  expect tab.count(css(".playhead")) == 0
+  tab.click("Play")
+  wait(200ms)
+  expect pitches(:harp) == [60, 64, 60]
 }
