@@ -32,3 +32,12 @@ test "a chosen arm is drawn on its own seeds, with their notes" {
   innermost = css(".trail[data-arm='arm 2 of 21'] .bead:first-child")
   expect tab.attribute(innermost, "transform")?.starts_with("translate(-0.9 0.83)") == true
 }
+
+test "a chosen arm's curve runs from its first seed to its last, at the present angle" {
+  tab = open_tab("/?arms=sky.harp.2.21")
+  tab.click("Whirl")
+  drawn = drawn_seeds(tab)
+  (first, last) = (drawn[1].point, drawn[379].point)
+  curve = tab.attribute(css(".curve"), "d") else ""
+  expect curve.starts_with("M{first.x} {first.y}L") and curve.ends_with("L{last.x} {last.y}")
+}

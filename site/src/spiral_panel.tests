@@ -22,3 +22,10 @@ test "the closest family is shown while the chosen one is away" {
   tab.click("Golden")
   expect tab.texts(chosen) == ["34"]
 }
+
+test "each family's button has a picture of that family" {
+  tab = open_tab("/")
+  picture = tab.attribute(css("[aria-label='Family of 55'] path"), "d")
+  tab.click("Family of 55")
+  expect traced_pairs(tab) == 158 and picture == tab.attribute(css(".neighbors"), "d")
+}
