@@ -26,8 +26,16 @@ pub fn place(seed: Int, angle: Angle) -> Point {
   polar(distance_from_center(F64(seed)), F64(seed) * angles.degrees(angle))
 }
 
+// Seed n lies √(n + ½) from the center, and n angles round. This shares nothing with the code.
+spec fn is_in_place(point: Point, seed: Int, angle: Angle) -> Bool {
+  distance = (F64(seed) + 0.5).sqrt()
+  turn = (F64(seed) * (F64(angle) / 1000.0)).floor_mod(360.0).to_radians()
+  identical(point, Point { x: distance * turn.cos(), y: distance * turn.sin() })
+}
+
 pub fn places(angle: Angle) -> List<Point> {
-  claim result.size == seed_count
+  claim result.size == 400
+  claim every seed in 0..seed_count { is_in_place(result[seed], seed, angle) }
 
   List.filled_by(seed_count, seed => place(seed, angle))
 }

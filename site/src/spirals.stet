@@ -12,9 +12,24 @@ const reach = 2.6
 const least_pairs = 12
 const least_pairs_per_arm = 2
 
-// Two seeds are neighbors if they're within reach, and no third seed is nearer to both of them than
-// they are to each other. So three seeds in a row make two pairs, however tightly they're packed.
+// The spec functions in this file give the rule as README.md does. They share no constant or helper
+// with the code, so that a slip in one of those can't change the rule too.
+spec fn gap_squared(a: Point, b: Point) -> F64 {
+  (a.x - b.x) * (a.x - b.x) + (a.y - b.y) * (a.y - b.y)
+}
+
+// Two seeds are neighbors if they're at most 2.6 apart, and no third seed is nearer to both of them
+// than they are to each other. So three seeds in a row make two pairs, however tightly they're
+// packed.
+spec fn is_pair(points: [Point], a: Point, b: Point) -> Bool {
+  gap = gap_squared(a, b)
+  gap <= 2.6 * 2.6
+    and not any third in points { gap_squared(third, a) < gap and gap_squared(third, b) < gap }
+}
+
 pub fn are_neighbors(points: [Point], a: Point, b: Point) -> Bool {
+  claim result == is_pair(points, a, b)
+
   gap = a.distance_squared(b)
   gap <= reach * reach
     and not points.any(third => third.distance_squared(a) < gap and third.distance_squared(b) < gap)
@@ -22,8 +37,7 @@ pub fn are_neighbors(points: [Point], a: Point, b: Point) -> Bool {
 
 // This counts the pairs of neighbors that were planted `apart` seeds apart.
 pub spec fn pairs(points: [Point], apart: Int) -> Int {
-  range_list(apart, points.size)
-    .count(seed => are_neighbors(points, points[seed - apart], points[seed]))
+  range_list(apart, points.size).count(seed => is_pair(points, points[seed - apart], points[seed]))
 }
 
 pub fn count_pairs(points: [Point], apart: Family) -> Int {

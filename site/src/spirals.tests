@@ -1,4 +1,5 @@
 import ./angles { Angle }
+import ./reckoning { reckoned_families }
 import ./seeds
 
 fn families_at(angle: Angle) -> List<Family> { families(seeds.places(angle)) }
@@ -8,7 +9,7 @@ test "the golden angle gives Fibonacci numbers, and the Lucas angle gives Lucas 
   expect families_at(99_502) == [7, 11, 18, 29, 47]
 }
 
-// The figures in the next two tests were worked out by a separate program.
+// The figures in the next three tests were worked out by a separate program.
 test "a small nudge regroups the spirals" {
   expect families_at(137_608) == [8, 13, 21, 34]
   expect families_at(137_408) == [8, 13, 21, 55]
@@ -16,10 +17,27 @@ test "a small nudge regroups the spirals" {
   expect families_at(136_508) == [8, 29]
 }
 
+test "a family that depends on the reach is found only within 2.6" {
+  expect families_at(152_800) == [7, 33, 40]  // A reach of 2.59 would lose 40.
+  expect families_at(136_600) == [8, 29]      // 2.61 would add 21.
+  expect families_at(148_000) == [5, 17]      // 2.9 would add 73.
+}
+
 test "the pairs of neighbors are counted" {
   points = seeds.places(angles.golden)
   aparts: List<Family> = [5, 8, 13, 21, 26, 34, 55]
   expect aparts.map(apart => count_pairs(points, apart)) == [8, 22, 60, 163, 0, 298, 158]
+}
+
+test "at any angle, the families are those of a plain model" (angle: Angle) {
+  set_time_limit(120s)
+  expect families_at(angle).map(family => Int(family)) == reckoned_families(F64(angle) / 1000.0)
+}
+
+test "a third seed parts two neighbors only if it's strictly nearer to both" {
+  (a, b) = (Point { x: 0.0, y: 0.0 }, Point { x: 2.5, y: 0.0 })
+  expect are_neighbors([a, b, Point { x: 2.0, y: 1.5 }], a, b)  // It's exactly 2.5 from a.
+  expect not are_neighbors([a, b, Point { x: 2.0, y: 1.49 }], a, b)
 }
 
 test "a whole fraction of a turn gives spokes, and not their multiples" {

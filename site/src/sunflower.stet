@@ -17,6 +17,7 @@ pub type Sunflower {
   // The seeds and the families are always those of the present angle.
   claim @points.size == seed_count and identical(@points, seeds.places(@angle))
   claim every arms in 1..seed_count { @families.has(arms) == spirals.is_family(@points, arms) }
+  claim every i in 1..@families.size { @families[i - 1] < @families[i] }
 
 pub fn Sunflower.new(take tune: Melody, angle: Angle) -> Sunflower {
   claim result.melody == tune and result.angle == angle

@@ -1,0 +1,39 @@
+// A plain model of the spiral counts, written from README.md. It uses none of the page's code, and
+// finds each gap by the law of cosines, without placing a seed.
+
+fn gap_between(inner: Int, outer: Int, degrees: F64) -> F64 {
+  (a, b) = (F64(inner) + 0.5, F64(outer) + 0.5)
+  (a + b - 2.0 * (a * b).sqrt() * (F64(outer - inner) * degrees).to_radians().cos()).sqrt()
+}
+
+pub fn reckoned_families(degrees: F64) -> List<Int> {
+  var gaps = List.filled(400, List.filled(400, 0.0))
+  for outer in 0..400 {
+    for inner in 0..outer {
+      gap = gap_between(inner, outer, degrees)
+      gaps[inner][outer] = gap
+      gaps[outer][inner] = gap
+    }
+  }
+
+  var found = List<Int>()
+  for apart in 1..400 {
+    var pairs = 0
+    for outer in apart..400 {
+      if are_next_to_each_other(gaps, outer - apart, outer) { pairs += 1 }
+    }
+
+    if pairs >= 12 and pairs >= 2 * apart { found.push(apart) }
+  }
+
+  found
+}
+
+fn are_next_to_each_other(gaps: [List<F64>], a: Int, b: Int) -> Bool {
+  if gaps[a][b] > 2.6 { return false }
+  for third in 0..400 {
+    if gaps[a][third] < gaps[a][b] and gaps[b][third] < gaps[a][b] { return false }
+  }
+
+  true
+}
