@@ -17,7 +17,7 @@ It's written in Stet, whose pages are experimental. It has only been tried in Ch
 
 ## The rules, and what's proved
 
-**The spiral counts come from the seeds' actual neighbors at the current angle.** Counting from 0, seed *n* lies √(*n* + ½) from the center and *n* angles round, so the flower's radius is 20, and evenly packed seeds are about 1.9 apart. Two seeds are neighbors if they're at most 2.6 apart, and no third seed is nearer to both than they are to each other. There's a family of *n* arms if at least 12 pairs of neighbors, and at least 2*n*, were planted *n* apart. It's proved that the flower's families are always exactly those, for the seeds' places at its present angle. The claims give those formulas and numbers themselves, and don't take them from the code. That an angle has any family at all is only tested.
+**The spiral counts come from the seeds' actual neighbors at the current angle.** Counting from 0, seed *n* lies √(*n* + ½) from the center and *n* angles round, so the flower's radius is 20, and evenly packed seeds are about 1.9 apart. Two seeds are neighbors if they're at most 2.6 apart, and no third seed is nearer to both than they are to each other. There's a family of *n* arms if at least 12 pairs of neighbors, and at least 2*n*, were planted *n* apart. It's proved that the flower's families are always exactly those, for the seeds' places at its present angle. The claims give those formulas and numbers themselves, and don't take them from the code. That an angle has any family at all isn't proved, but `stet run slow/every_angle.stet --release` checks all 179,001 of them.
 
 **Within a family of thirteen arms, each arm plays seeds exactly thirteen apart.** It's proved, for every family, that a playhead's step goes outward by exactly the family's count, and goes to the arm's first seed only from the rim or when it's new to the arm. It's also proved that every pluck is of a seed on one of the ensemble's arms and has that seed's note, and that those arms are all in families that were found. That the plucks follow those steps one after another, and that the page hands these rules the flower that it shows, is only tested.
 
