@@ -15,12 +15,16 @@ pub table Seat | color: Literal | instrument: Instrument {
 
 pub data Part { key seat: Seat, instrument: Instrument, arm: Arm }
 
+pub spec fn have_own_seats(parts: [Part]) -> Bool {
+  every later in 0..parts.size {
+    every earlier in 0..later { parts[earlier].seat != parts[later].seat }
+  }
+}
+
 // These are the arms as they were chosen. The angle doesn't change them, so turning back to an
 // angle brings back the ensemble that it had.
 pub type Ensemble { pub readonly choices: List<Part> }
-  claim every later in 0..@choices.size {
-    every earlier in 0..later { @choices[earlier].seat != @choices[later].seat }
-  }
+  claim have_own_seats(@choices)
 
 pub fn Ensemble.new() -> Ensemble { Ensemble { choices: [] } }
 
@@ -40,6 +44,8 @@ pub fn Ensemble.parts(self, families: [Family]) -> List<Part> {
   claim every i in 0..result.size {
     if families.has(@choices[i].arm.family) { result[i] == @choices[i] }
   }
+
+  claim have_own_seats(result)
 
   if families.is_empty() { return [] }
   @choices.map(choice => Part { ..choice, arm: regrouped(choice.arm, families) })

@@ -43,3 +43,17 @@ test "an arm that's removed and chosen again starts from the center" {
   expect play(edit performance, [], 1) == []
   expect play(edit performance, [harp], 13) == [2]
 }
+
+test "two players who share an arm each play all of it" {
+  var performance = Performance()
+  twin = Part { ..harp, seat: :snow }
+  expect play(edit performance, [harp], 13) == [2]
+  expect play(edit performance, [harp, twin], 26) == [15, 2, 28, 15]
+}
+
+test "a change of rhythm neither skips a seed nor repeats one" {
+  var performance = Performance()
+  expect play(edit performance, [harp], 16) == [2, 15]
+  expect play(edit performance, [harp], 17, rhythm: :steady) == [28, 41]
+  expect play(edit performance, [harp], 13) == [54]
+}

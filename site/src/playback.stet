@@ -69,12 +69,18 @@ task keep_time {
     now = speaker.now()
     if next_tick < now { next_tick = now + least_lead }
     while next_tick < now + lead {
-      for pluck in @progress.advance(garden.flower, band.parts, @rhythm) { send(pluck, next_tick) }
+      play_tick(next_tick)
       next_tick += rhythms.seconds_per_tick(@tempo)
     }
 
     await sleep(25ms)
   }
+}
+
+fn play_tick(at: F64) {
+  // This is band.parts, worked out again because a proof can't see into a live value.
+  parts = band.chosen.parts(garden.flower.families)
+  for pluck in @progress.advance(garden.flower, parts, @rhythm) { send(pluck, at) }
 }
 
 fn send(pluck: Pluck, at: F64) {
