@@ -8,10 +8,18 @@ import ./angle_panel { AnglePanel }
 import ./ensemble_panel { EnsemblePanel }
 import ./keys
 import ./melody_panel { MelodyPanel }
+import ./performance { Performance }
+import ./playback
 import ./picture { Caption, Picture }
 import ./spiral_panel { SpiralPanel }
 
 with Speaker = WebAudio {}
+
+// Nothing on the page goes around play_tick, whose claims say what's played. The piano keys are the
+// only other sound.
+claim never uses Performance.advance except [playback.play_tick]
+claim never uses playback.send except [playback.play_tick]
+claim never uses Speaker.play except [playback.send, playback.audition]
 
 view Page() {
   <main class="dark" on.keydown={keys.press(event)}>

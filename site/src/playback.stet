@@ -78,12 +78,38 @@ task keep_time {
 }
 
 fn play_tick(at: F64) {
+  // The performance moves on by one tick, and all that it plucks is sent, once.
+  claim Performance.advance.calls.size == 1
+  claim if succeeds {
+    last Performance.advance returned plucks and send.calls.size == plucks.size
+  }
+
+  claim after Performance.advance returned plucks {
+    every pluck in plucks { send(pluck, at) called }
+  }
+
+  // What's sent is the next seed along a spiral of the flower that's shown, with that seed's note.
+  claim before send(pluck, _) {
+    (old garden.flower).families.has(pluck.part.arm.family)
+      and pluck.seed == (old @progress).next_seed(pluck.part)
+      and pluck.note == (old garden.flower).note(pluck.seed)
+  }
+
   // This is band.parts, worked out again because a proof can't see into a live value.
   parts = band.chosen.parts(garden.flower.families)
   for pluck in @progress.advance(garden.flower, parts, @rhythm) { send(pluck, at) }
 }
 
 fn send(pluck: Pluck, at: F64) {
+  // A rest is silent. Any other note sounds once, at its pitch and time, on its player's
+  // instrument.
+  claim Speaker.play.calls.size == if pluck.note is :rest { 0 } else { 1 }
+  claim before Speaker.play(sound) {
+    pluck.note.pitch() == sound.pitch
+      and identical(sound.at, at)
+      and sound.instrument == pluck.part.instrument
+  }
+
   seconds = F64(@rhythm.stride(pluck.part.arm)) * rhythms.seconds_per_tick(@tempo)
   lights.add(Flash { pluck, at, seconds })
   pitch = pluck.note.pitch() else return

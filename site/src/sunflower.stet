@@ -26,6 +26,10 @@ pub fn Sunflower.new(take tune: Melody, angle: Angle) -> Sunflower {
   Sunflower { melody: tune, angle, families: spirals.families(points), points }
 }
 
+// The prover has to see that there's such a thing as a Sunflower, to prove claims about a var of
+// one.
+pub spec fn any_sunflower() -> Sunflower { Sunflower([Note.rest], angles.golden) }
+
 pub fn Sunflower.note(self, seed: Seed) -> Note { @melody[seed % @melody.size] }
 
 pub fn Sunflower.turn_to(edit self, angle: Angle) {
