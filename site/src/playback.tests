@@ -1,5 +1,6 @@
 import test_tabs { css, open_tab, wait }
 import ./listening { FakeSpeaker, heard, pitches }
+import ./strings { Instrument }
 
 with test_tabs, Speaker = FakeSpeaker {}
 
@@ -109,4 +110,59 @@ test "an arm that's removed and chosen again during a pause starts from the cent
   tab.click("Play")
   wait(200ms)
   expect pitches(:harp) == [60, 64, 60]
+}
+
+// These 31 notes rise by semitones from pitch 48, so a pitch tells which seed was played.
+const chromatic =
+  "C3 Db3 D3 Eb3 E3 F3 Gb3 G3 Ab3 A3 Bb3 B3 C Db D Eb E F Gb G Ab A Bb B C5 Db5 D5 Eb5 E5 F5 Gb5"
+
+// Expects that an instrument has played its whole arm twice, evenly, and has begun it again.
+fn expect_two_laps(instrument: Instrument, first: Int, family: Int) {
+  var lap = List<Int>()
+  for seed in first..400 by family { lap.push(48 + seed % 31) }
+  sounds = heard(instrument)
+  expect sounds.size > 2 * lap.size
+  expect pitches(instrument) == List.filled_by(sounds.size, i => lap[i % lap.size])
+  expect are_spaced(sounds, sounds[1].at - sounds[0].at)
+}
+
+test "an arm of each family plays out to the rim and round again, in either rhythm" {
+  set_time_limit(120s)
+
+  // The harp's arm ends on the last seed of all.
+  players = "sky.harp.8.8_mint.mandolin.1.13_rose.guitar.2.21_violet.bass.12.34_lime.koto.55.55"
+  tab = open_tab("/?melody={chromatic}&arms={players}&tempo=200&rhythm={each("steady", "free")}")
+  tab.set_frame_rate(4)
+  tab.click("Play")
+  wait(20s)
+  expect_two_laps(:harp, 7, 8)
+  expect_two_laps(:mandolin, 0, 13)
+  expect_two_laps(:guitar, 1, 21)
+  expect_two_laps(:bass, 11, 34)
+  expect_two_laps(:koto, 54, 55)
+}
+
+test "a single coil plays every one of the 400 seeds" {
+  set_time_limit(120s)
+  tab = open_tab("/?melody={chromatic}&angle=1&arms=sky.harp.1.1&tempo=200&rhythm=free")
+  tab.click("Play")
+  tab.hide()
+  wait(91s)
+  expect_two_laps(:harp, 0, 1)
+}
+
+test "an arm keeps its place and its notes while the angle and the other players change" {
+  set_time_limit(120s)
+  tab = open_tab("/?melody={chromatic}&tempo=200&rhythm=free")
+  tab.set_frame_rate(4)
+  tab.click("Play")
+
+  // The family of 13 lasts through all of these, and the first takes away the bass's 34.
+  for control in ["−0.1", "Remove arm 1 of 8", "Let it drift", "Golden", "Play arm 5 of 21"] {
+    wait(1s)
+    tab.click(control)
+  }
+
+  wait(11s)
+  expect_two_laps(:mandolin, 3, 13)
 }

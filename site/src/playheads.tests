@@ -44,3 +44,17 @@ test "a playhead doesn't stay on an arm that has gone" {
   tab.click("Remove arm 1 of 8")
   expect tab.count(css(".playhead")) == 2
 }
+
+test "a playhead rests on its arm's last seed, and then starts again from the center" {
+  tab = open_tab("/?melody=C+D+E+F+G+A+B&arms=sky.harp.55.55&tempo=150&rhythm=free")
+  tab.click("Play")
+
+  // A tick is 25 ms, so the seventh and last seed sounds after 9.66 seconds, and the next after
+  // 11.04.
+  wait(10.5s)
+  rim = drawn_seeds(tab)[384].point
+  expect tab.attribute(css(".playhead"), "transform") == "translate({rim.x} {rim.y})"
+  expect tab.texts(css(".sounding:last-child")) == ["B"]
+  wait(1s)
+  expect tab.texts(css(".sounding:first-child")) == ["A"]
+}
