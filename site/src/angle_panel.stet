@@ -2,6 +2,7 @@
 import widgets/toasts
 import ./angles { Landmark }
 import ./garden
+import ./turning
 
 pub view AnglePanel() {
   live angle = garden.flower.angle
@@ -19,7 +20,7 @@ pub view AnglePanel() {
         inputmode="decimal"
         autocomplete="off"
         value="{angles.typed(@angle)}°"
-        on.focus={garden.set_drifting(false)}
+        on.focus={turning.set_drifting(false)}
         on.change={enter_angle(value)}
       />
       <Nudge change={10} label="+0.01"/>
@@ -32,11 +33,11 @@ pub view AnglePanel() {
       min={angles.narrowest}
       max={angles.widest}
       value={@angle}
-      on.input={garden.turn_to(value)}
+      on.input={turning.turn_to(value)}
     />
     <div class="choices" role="group" aria-label="Angles to try">
       for landmark in Landmark.all {
-        <button aria-pressed={@angle == landmark.angle} on.click={garden.turn_to(landmark.angle)}>
+        <button aria-pressed={@angle == landmark.angle} on.click={turning.turn_to(landmark.angle)}>
           {landmark.title}
         </button>
       }
@@ -45,8 +46,8 @@ pub view AnglePanel() {
       <input
         type="checkbox"
         role="switch"
-        checked={garden.is_drifting}
-        on.change={garden.set_drifting(checked)}
+        checked={turning.is_drifting}
+        on.change={turning.set_drifting(checked)}
       />
       "Let it drift"
     </label>
@@ -56,12 +57,12 @@ pub view AnglePanel() {
 view Nudge(change: Int, label: Str) {
   live is_at_end = angles.nudged(garden.flower.angle, change) == garden.flower.angle
 
-  <button disabled={@is_at_end} on.click={garden.nudge(change)}>{label}</button>
+  <button disabled={@is_at_end} on.click={turning.nudge(change)}>{label}</button>
 }
 
 fn enter_angle(text: Str) {
   match angles.parse(text) {
-    some(angle) => garden.turn_to(angle)
+    some(angle) => turning.turn_to(angle)
     none => toasts.show("Enter an angle from 1° to 180°.", kind: :warning)
   }
 }

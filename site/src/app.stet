@@ -6,14 +6,24 @@ import ./transport { Transport }
 import ./web_audio { WebAudio }
 import ./angle_panel { AnglePanel }
 import ./ensemble_panel { EnsemblePanel }
+import ./garden
 import ./keys
 import ./melody_panel { MelodyPanel }
 import ./performance { Performance }
 import ./playback
 import ./picture { Caption, Picture }
 import ./spiral_panel { SpiralPanel }
+import ./sunflower { Sunflower }
 
 with Speaker = WebAudio {}
+
+// No way of changing the angle changes a seed's note. They all go through set_angle, which claims
+// that. Only the melody's own controls, and the link that the page is opened with, plant any notes.
+claim never uses Sunflower.turn_to except [garden.set_angle]
+claim never uses Sunflower.new except [garden.first_flower, Sunflower.turn_to]
+claim never uses Sunflower.plant except [garden.write_melody]
+claim never uses garden.write_melody except [MelodyPanel, sharing.load_address]
+claim never uses sharing.load_address except [sharing.keep_address]
 
 // Nothing on the page goes around play_tick, whose claims say what's played. The piano keys are the
 // only other sound.

@@ -2,12 +2,14 @@
 import ./angles { Angle }
 import ./melody { Mistake, Preset }
 import ./notes { Note }
+import ./seeds { Seed }
 import ./spirals { Family }
 import ./sunflower { Sunflower }
 
 const first_melody = melody.parse(Preset.meadow.notes)
 
-pub var flower = Sunflower(first_melody, angles.golden)
+// Only set_angle and write_melody change this, and the claims in app.stet rely on that.
+pub var flower = first_flower()
 
 // While the text has a mistake in it, the flower keeps the last melody that could be read.
 pub var melody_text: Text = Preset.meadow.notes
@@ -19,30 +21,17 @@ var wanted_family: Family = 21
 // The family that's traced on the flower.
 pub live family = spirals.closest(@flower.families, @wanted_family)
 
-pub var is_drifting = false
+fn first_flower() -> Sunflower { Sunflower(first_melody, angles.golden) }
 
 pub fn look_at(chosen: Family) { @wanted_family = chosen }
 
-// Whoever sets the angle by hand wants it to stay there.
-pub fn turn_to(angle: Angle) {
-  @is_drifting = false
+pub fn set_angle(angle: Angle) {
+  claim @flower.angle == angle
+
+  // Changing the angle never changes a seed's note.
+  claim every seed: Seed { @flower.note(seed) == (old @flower).note(seed) }
+
   if angle != @flower.angle { @flower.turn_to(angle) }
-}
-
-pub fn nudge(change: Int) { turn_to(angles.nudged(@flower.angle, change)) }
-
-pub fn set_drifting(is_on: Bool) { @is_drifting = is_on }
-
-// The angle creeps by a tenth of a degree in five seconds, and turns back at either end.
-task drift {
-  run while @is_drifting
-
-  var step = 1
-  loop {
-    await sleep(50ms)
-    if Angle.of(@flower.angle + step) is none { step = -step }
-    @flower.turn_to(angles.nudged(@flower.angle, step))
-  }
 }
 
 pub fn write_melody(text: Str) {

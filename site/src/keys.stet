@@ -1,7 +1,7 @@
 // Keyboard shortcuts. They leave Space and the arrows to whichever control has the focus.
 import widgets/shortcuts { Command }
-import ./garden
 import ./playback
+import ./turning
 
 type Shortcut = play | narrower | wider
 
@@ -17,8 +17,8 @@ pub fn press(event: KeyEvent) {
   shortcut = @listener.press(event, commands) else return
   match shortcut {
     :play => if not event.repeat { playback.play_or_pause() }
-    :narrower => garden.nudge(-10)
-    :wider => garden.nudge(10)
+    :narrower => turning.nudge(-10)
+    :wider => turning.nudge(10)
   }
 }
 

@@ -7,6 +7,9 @@ import ./notes { Note }
 import ./playback
 
 pub view MelodyPanel() {
+  // These are the only controls that may change the notes, so none of them may change the angle.
+  claim never uses garden.set_angle
+
   live written = melody.words(garden.melody_text).size
   live is_full = @written >= melody.most_notes
 

@@ -4,6 +4,7 @@ import ./band
 import ./drawing { head_radius }
 import ./garden
 import ./seeds { Point }
+import ./turning
 import ./twist { Twist }
 
 data Hold { pointer: Int, twist: Twist }
@@ -43,7 +44,7 @@ pub fn move(event: PointerEvent) {
   if is_another_finger(event) { return }
   @spot = spot_of(event)
   if edit @hold is some(hold) { hold.twist.move_to(spot_of(event)) }
-  if @hold is some(hold) and hold.twist.is_drag { garden.turn_to(hold.twist.angle()) }
+  if @hold is some(hold) and hold.twist.is_drag { turning.turn_to(hold.twist.angle()) }
 }
 
 pub fn release(event: PointerEvent) {
@@ -55,7 +56,7 @@ pub fn release(event: PointerEvent) {
 // A drag that the browser interrupts is undone.
 pub fn cancel(event: PointerEvent) {
   if @hold is some(hold) and hold.pointer == event.id {
-    garden.turn_to(hold.twist.angle_before)
+    turning.turn_to(hold.twist.angle_before)
     @hold = none
   }
 }

@@ -10,6 +10,7 @@ import ./lineup
 import ./melody
 import ./playback
 import ./rhythms { Rhythm, Tempo }
+import ./turning
 
 live tune = melody.typed(garden.flower.melody)
 live angle = angles.typed(garden.flower.angle)
@@ -27,7 +28,7 @@ fn update_address() {
 fn load_address() {
   if router.query("melody") is some(text) { garden.write_melody(text) }
   if router.query("arms") is some(text) { band.seat_all(lineup.parse(text)) }
-  if angles.parse(setting("angle")) is some(wanted) { garden.turn_to(wanted) }
+  if angles.parse(setting("angle")) is some(wanted) { turning.turn_to(wanted) }
   if Rhythm.from_name(setting("rhythm")) is some(rhythm) { playback.set_rhythm(rhythm) }
   if setting("tempo").to_int() is some(number) and Tempo.of(number) is some(tempo) {
     playback.set_tempo(tempo)

@@ -1,0 +1,30 @@
+// Changes the angle, by hand or by drifting. This is kept out of garden.stet, so that its only way
+// to change the flower is by calling a function there.
+import ./angles { Angle }
+import ./garden
+
+pub var is_drifting = false
+
+// Whoever sets the angle by hand wants it to stay there.
+pub fn turn_to(angle: Angle) {
+  claim garden.flower.angle == angle and not @is_drifting
+
+  @is_drifting = false
+  garden.set_angle(angle)
+}
+
+pub fn nudge(change: Int) { turn_to(angles.nudged(garden.flower.angle, change)) }
+
+pub fn set_drifting(is_on: Bool) { @is_drifting = is_on }
+
+// The angle creeps by a tenth of a degree in five seconds, and turns back at either end.
+task drift {
+  run while @is_drifting
+
+  var step = 1
+  loop {
+    await sleep(50ms)
+    if Angle.of(garden.flower.angle + step) is none { step = -step }
+    garden.set_angle(angles.nudged(garden.flower.angle, step))
+  }
+}
