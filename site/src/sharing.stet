@@ -46,8 +46,15 @@ task keep_address {
     return
   }
 
-  // Browsers limit how often an address may change, so this waits for a drag to settle.
-  await sleep(300ms)
+  update_address_soon()
+}
+
+// Browsers limit how often an address may change. This can't wait for the piece to settle, since a
+// drift never does.
+action update_address_soon() {
+  skip if running
+
+  await sleep(400ms)
   update_address()
 }
 

@@ -44,3 +44,15 @@ test "a damaged link still opens a flower" {
   expect tab.value("Angle in degrees") == "137.508°" and tab.value("Tempo") == "104"
   expect tab.count(css(".part")) == 4
 }
+
+test "a reload during a drift keeps the piece" {
+  tab = open_tab("/")
+  tab.click("Let it drift")
+  tab.click("Scale")
+  wait(2s)
+  tab.reload()
+  expect tab.value("Melody") == "C D E F G A B"
+
+  // The angle had reached 137.548°, and the address may be a few steps behind.
+  expect tab.value("Angle in degrees").starts_with("137.54")
+}
