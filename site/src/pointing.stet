@@ -56,7 +56,7 @@ pub fn release(event: PointerEvent) {
 // A drag that the browser interrupts is undone.
 pub fn cancel(event: PointerEvent) {
   if @hold is some(hold) and hold.pointer == event.id {
-    turning.turn_to(hold.twist.angle_before)
+    if hold.twist.is_drag { turning.turn_to(hold.twist.angle_before) }
     @hold = none
   }
 }

@@ -1,4 +1,4 @@
-import test_tabs { css, open_tab }
+import test_tabs { css, open_tab, wait }
 
 with test_tabs
 
@@ -56,4 +56,13 @@ test "a second finger is ignored, and an interrupted drag is undone" {
   tab.finger_down(css(".head"), seed_101.x, seed_101.y)
   tab.finger_up()
   expect tab.is_visible("Remove arm 17 of 21") and tab.count(css(".preview")) == 0
+}
+
+test "an interrupted press that wasn't a drag leaves a drift alone" {
+  tab = open_tab("/")
+  tab.click("Let it drift")
+  tab.finger_down(css(".head"), 15.0, 0.0)
+  wait(1s)
+  tab.cancel_touch()
+  expect tab.value("Angle in degrees") == "137.528°" and tab.is_checked("Let it drift")
 }
