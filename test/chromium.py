@@ -81,6 +81,13 @@ class Tab:
         for kind in ("mousePressed", "mouseReleased"):
             self.call("Input.dispatchMouseEvent", type=kind, x=x, y=y, button="left", clickCount=1)
 
+    def choose(self, selector, option):
+        self.run(f"""{{
+            const select = document.querySelector({json.dumps(selector)});
+            select.value = {json.dumps(option)};
+            select.dispatchEvent(new Event("change", {{ bubbles: true }}));
+        }}""")
+
     def close(self):
         self.browser.call("Target.closeTarget", targetId=self.target)
 

@@ -34,18 +34,21 @@ fn resume() -> Bool {
   true
 }
 
-// The strings are heard directly and through a room. A compressor keeps chords from clipping.
+// The strings are heard directly and through a room. A compressor evens out the chords, but six
+// players in unison can still push it past full scale, so its output is turned down.
 fn open_output() -> Output {
   context = AudioContext()
   input = GainNode(context, gain: 0.45)
   room = ConvolverNode(context, buffer: room_echo(context.sample_rate))
   room_level = GainNode(context, gain: 0.4)
   compressor = DynamicsCompressorNode(context, threshold: -12, knee: 10, ratio: 8)
+  headroom = GainNode(context, gain: 0.8)
   input.connect(compressor)
   input.connect(room)
   room.connect(room_level)
   room_level.connect(compressor)
-  compressor.connect(context.destination)
+  compressor.connect(headroom)
+  headroom.connect(context.destination)
   Output { context, input }
 }
 
