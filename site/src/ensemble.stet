@@ -45,6 +45,17 @@ pub fn Ensemble.parts(self, families: [Family]) -> List<Part> {
     if families.has(@choices[i].arm.family) { result[i] == @choices[i] }
   }
 
+  // Each player keeps their seat and instrument. They play in the family with the closest count, on
+  // the arm through the seed that they started from.
+  claim every i in 0..result.size {
+    (part, choice) = (result[i], @choices[i])
+    shift = (part.arm.family - choice.arm.family).abs()
+    part.seat == choice.seat
+      and part.instrument == choice.instrument
+      and part.arm.first == choice.arm.first % part.arm.family
+      and every family in families { shift <= (family - choice.arm.family).abs() }
+  }
+
   claim have_own_seats(result)
 
   if families.is_empty() { return [] }

@@ -18,6 +18,10 @@ pub table Rhythm | title: Str {
 // The ticks from one of an arm's notes to the next.
 pub fn Rhythm.stride(self, arm: Arm) -> Int {
   claim result >= shortest_stride
+  claim if self is :free and arm.family >= 6 { result == arm.family }
+
+  // Half a beat is 8 ticks. A steady stride is the nearest number of those, but at least one.
+  claim if self is :steady { result % 8 == 0 and (result - max(8, arm.family)).abs() <= 4 }
 
   match self {
     :steady => max(1, (arm.family + half_beat / 2) / half_beat) * half_beat
@@ -33,6 +37,19 @@ pub fn Rhythm.is_due(self, arm: Arm, tick: Int) -> Bool {
   }
 
   tick % @stride(arm) == delay % @stride(arm)
+}
+
+// No arm falls silent or stumbles. It comes in within its first stride, and then plays exactly once
+// a stride.
+pub proof fn every_arm_keeps_its_pace(rhythm: Rhythm, arm: Arm, tick: Size) {
+  spec stride = rhythm.stride(arm)
+  claim any first in 0..stride { rhythm.is_due(arm, first) }
+  claim if rhythm.is_due(arm, tick) {
+    every wait in 1..=stride { rhythm.is_due(arm, tick + wait) == (wait == stride) }
+  }
+
+  // This is the tick on which it comes in.
+  prove rhythm.is_due(arm, (if rhythm is :free { arm.first } else { arm.first / 8 * 8 }) % stride)
 }
 
 // A tempo is in beats a minute.

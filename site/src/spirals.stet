@@ -75,6 +75,9 @@ pub fn closest(found: [Family], wanted: Family) -> Family? {
   claim (result is none) == found.is_empty()
   claim if result is some(family) { found.has(family) }
   claim if found.has(wanted) { result == wanted }
+  claim if result is some(family) {
+    every other in found { (family - wanted).abs() <= (other - wanted).abs() }
+  }
 
   found.min_by(family => (family - wanted).abs())
 }
