@@ -10,20 +10,39 @@ One melody is planted, a note to a seed, across the 400 seeds of a sunflower. Th
 
 It's written in Stet, whose pages are experimental. It has only been tried in Chromium.
 
-    stet run --watch    # serves it on port 8080, and needs Node 22.15 or later
-    stet test           # runs the tests, some of them in Chromium
-    stet prove          # proves the claims
-    stet release        # writes the site to site/dist
+    stet run --watch     # serves it on port 8080, and needs Node 22.15 or later
+    stet test            # runs the tests, some of them in Chromium
+    stet test --scripts  # also listens to the real sound, and needs Python 3.11 or later
+    stet prove           # proves the claims
+    stet release         # writes the site to site/dist
+
+After a change to how the spirals are measured, also run `stet run slow/every_angle.stet --release`.
 
 ## The rules, and what's proved
 
-**The spiral counts come from the seeds' actual neighbors at the current angle.** Counting from 0, seed *n* lies √(*n* + ½) from the center and *n* angles round, so the flower's radius is 20, and evenly packed seeds are about 1.9 apart. Two seeds are neighbors if they're at most 2.6 apart, and no third seed is nearer to both than they are to each other. There's a family of *n* arms if at least 12 pairs of neighbors, and at least 2*n*, were planted *n* apart. It's proved that the flower's families are always exactly those, for the seeds' places at its present angle. The claims give those formulas and numbers themselves, and don't take them from the code. That an angle has any family at all isn't proved, but `stet run slow/every_angle.stet --release` checks all 179,001 of them.
+**The spiral counts come from the seeds' actual neighbors at the current angle.** Counting from 0, seed *n* lies √(*n* + ½) from the center and *n* angles round, so the flower's radius is 20, and evenly packed seeds are about 1.9 apart. Two seeds are neighbors if they're at most 2.6 apart, and no third seed is nearer to both than they are to each other. There's a family of *n* arms if at least 12 pairs of neighbors, and at least 2*n*, were planted *n* apart.
 
-**Within a family of thirteen arms, each arm plays seeds exactly thirteen apart.** It's proved, for every family, that a playhead's step goes outward by exactly the family's count, and goes to the arm's first seed only from the rim or when it's new to the arm. It's also proved that every pluck is of a seed on one of the ensemble's arms and has that seed's note, and that those arms are all in families that were found. That the plucks follow those steps one after another, and that the page hands these rules the flower that it shows, is only tested.
+- Proved: the flower's families are always exactly those, as worked out in floating point. The claims give these formulas and numbers themselves, and don't take them from the code.
+- Only tested: that the page shows those counts and draws the seeds in those places. The tests compare both with a plain model, after each way of changing the angle.
+- Not proved, but checked for all 179,001 angles by slow/every_angle.stet: every angle has a family.
 
-**Changing the angle never changes a seed's note.** That's proved, and so is the melody's repeating from the first seed to the last.
+**Within a family of thirteen arms, each arm plays seeds exactly thirteen apart.**
 
-Everything else is only tested: reading melodies and links, the rhythms, the strings' tuning, the way from a pluck to the speaker, and all that the page draws and its controls do. The tests listen through a fake speaker. Of the real Web Audio one, they check only that it runs without an error.
+- Proved, of each tick that the page plays: every player who's due plucks once, in a family that the flower has. The seed is exactly that family's count beyond the player's last one, or else it's the arm's first, if they were at the rim or are new to the arm. A tick moves no playhead without a pluck. Every pluck but a rest is handed to the speaker once, with its seed's note and its player's instrument.
+- Also proved: every arm is due at a steady pace, and removing one player doesn't move another's playhead.
+- Only tested: that the ticks keep coming at the tempo, and that a playhead keeps its place between them, as through a pause or a nudge. The tests listen to the page out to the rim and round again, in both rhythms.
+
+**Changing the angle never changes a seed's note.**
+
+- Proved: `garden.set_angle` keeps every seed's note, and a planted melody repeats from the first seed to the last.
+- Checked by the compiler, for the whole page: the buttons, the field, the slider, the keys, a drag and the drift can turn the flower only through `set_angle`, and can't plant notes. Only the melody's controls and the loading of a link can do that.
+- Where that stops: a new function in garden.stet that assigned a whole flower would need a claim of its own. That a link is loaded only once, and that the picture shows each seed's note, is only tested.
+
+It's also proved that players regroup into the closest family, and that the two rhythms space their notes, as described below. The claims about the page's own state rest on Stet's experimental model of pages.
+
+Everything else is only tested: reading melodies and links, each note's pitch, the strings' tuning, and all that the page draws and its controls do.
+
+**The sound itself is only tested.** The page tests listen through a fake speaker. test/real_speaker.py listens to the built page's Web Audio output in Chromium. It checks one note live, for its pitch. For the rest it steps the page's clock and renders the audio offline, so that a busy machine can't change the result. There it checks pitches to a tenth of a semitone, times to 2 ms, left and right, stalls, interruptions, and that six players in unison don't clip. Nothing checks the timbre, or the timing on a real device.
 
 ## What the brief left open
 
@@ -32,6 +51,7 @@ Everything else is only tested: reading melodies and links, the rhythms, the str
 - The bass sounds a seed's note an octave lower, and the mandolin an octave higher. The angle never changes a player's instrument.
 - A family with more arms has fewer seeds on each, and plays them more slowly. "As it grew" keeps that in exact proportion for families of six or more, and "On the beat" rounds it to half beats.
 - The angle goes from 1° to 180° in thousandths of a degree. Wider angles are only mirror images. Setting it by hand stops a drift.
+- The address follows the piece within half a second, even during a drift, so a reload keeps it.
 - While the melody has a mistake in it, the last one that could be read stays planted.
 
 ## The code
@@ -41,7 +61,7 @@ It's all in site/src, with each file's tests beside it.
 | | |
 |-|-|
 | Rules, with no vars or views | notes, melody, angles, seeds, spirals, arms, sunflower, ensemble, lineup, rhythms, performance, strings, twist, drawing |
-| State | garden, band, playback, lights, pointing, sharing |
+| State | garden, turning, band, playback, lights, pointing, sharing |
 | Sound | speaker (the port), web_audio |
 | Views | app, picture, petals, trails, playheads, transport, keyboard, keys, note_row and the four panels |
 
