@@ -88,6 +88,11 @@ fn play_tick(at: F64) {
     every pluck in plucks { send(pluck, at) called }
   }
 
+  // No player is left out.
+  claim before Performance.advance(_, _, players, pace) {
+    players == (old band.chosen).parts((old garden.flower).families) and pace == old @rhythm
+  }
+
   // What's sent is the next seed along a spiral of the flower that's shown, with that seed's note.
   claim before send(pluck, _) {
     (old garden.flower).families.has(pluck.part.arm.family)
