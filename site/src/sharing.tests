@@ -56,3 +56,21 @@ test "a reload during a drift keeps the piece" {
   // The angle had reached 137.548°, and the address may be a few steps behind.
   expect tab.value("Angle in degrees").starts_with("137.54")
 }
+
+test "a reload keeps a melody that still has a mistake in it" {
+  tab = open_tab("/")
+  tab.type("Melody", "C H D E F G A B")
+  wait(1s)
+  tab.reload()
+  expect tab.value("Melody") == "C H D E F G A B"
+  expect tab.texts(css(".melody .notes li")) == ["C"]
+}
+
+test "a reload keeps a change that the address hasn't caught up with" {
+  tab = open_tab("/")
+  tab.type("Melody", "C D E")
+  tab.reload()
+  expect tab.value("Melody") == "C D E"
+  wait(1s)
+  expect tab.address().starts_with("/?melody=C%20D%20E&")
+}
