@@ -1,4 +1,6 @@
-import test_tabs { css, open_tab, wait }
+import test_tabs { BrowserTab, css, open_tab, wait }
+import ./listening { FakeSpeaker }
+import ./speaker { Speaker }
 
 with test_tabs
 
@@ -73,4 +75,35 @@ test "a reload keeps a change that the address hasn't caught up with" {
   expect tab.value("Melody") == "C D E"
   wait(1s)
   expect tab.address().starts_with("/?melody=C%20D%20E&")
+}
+
+type Step = write(Text) | add_note | clear | nudge | choose_arm | set_tempo(Tempo) | free | linger
+type Steps = List<Step> where it.size <= 6
+
+fn take_step(tab: BrowserTab, step: Step) {
+  match step {
+    :write(text) => tab.paste("Melody", text)
+    :add_note => if tab.is_enabled("Add F♯4") { tab.click("Add F♯4") }
+    :clear => if tab.is_enabled("Clear") { tab.click("Clear") }
+    :nudge => tab.click("−0.1")
+    :choose_arm => tab.click(css(".arms button:first-child"))
+    :set_tempo(tempo) => tab.type("Tempo", "{tempo}")
+    :free => tab.click("As it grew")
+    :linger => wait(300ms)
+  }
+}
+
+// The screen's first line is the address, which may lag behind.
+fn all_but_address(tab: BrowserTab) -> List<Text> {
+  tab.screen().lines()[1..].map(line => "{line}")
+}
+
+test "whatever has been made, a reload shows the same page" (steps: Steps)
+    with Speaker = FakeSpeaker {} {
+  set_time_limit(120s)
+  tab = open_tab("/?melody=D+E&arms=")
+  for step in steps { take_step(tab, step) }
+  before = all_but_address(tab)
+  tab.reload()
+  expect all_but_address(tab) == before
 }
