@@ -51,7 +51,7 @@ Everything else is only tested: reading melodies and links, each note's pitch, t
 - The bass sounds a seed's note an octave lower, and the mandolin an octave higher. The angle never changes a player's instrument.
 - A family with more arms has fewer seeds on each, and plays them more slowly. "As it grew" keeps that in exact proportion for families of six or more, and "On the beat" rounds it to half beats.
 - The angle goes from 1° to 180° in thousandths of a degree. Wider angles are only mirror images. Setting it by hand stops a drift.
-- The address follows the piece within half a second, even during a drift, so a reload keeps it.
+- The address follows the piece within half a second, even during a drift. A reload keeps even the latest change, and the melody as it was typed, mistakes and all. Those are in the tab's storage, which goes when the tab is closed.
 - While the melody has a mistake in it, the last one that could be read stays planted.
 
 ## The code

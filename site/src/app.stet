@@ -22,8 +22,8 @@ with Speaker = WebAudio {}
 claim never uses Sunflower.turn_to except [garden.set_angle]
 claim never uses Sunflower.new except [garden.first_flower, Sunflower.turn_to]
 claim never uses Sunflower.plant except [garden.write_melody]
-claim never uses garden.write_melody except [MelodyPanel, sharing.load_address]
-claim never uses sharing.load_address except [sharing.keep_address]
+claim never uses garden.write_melody except [MelodyPanel, sharing.load]
+claim never uses sharing.load except [sharing.keep_piece]
 
 // Nothing on the page goes around play_tick, whose claims say what's played. The piano keys are the
 // only other sound.

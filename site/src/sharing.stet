@@ -1,6 +1,8 @@
-// The page's address holds the whole piece, so it outlasts a reload and can be sent to a friend.
+// The page's address holds the piece, so it can be bookmarked or sent to a friend. The address lags
+// a little, and has only what's planted, so the tab's storage keeps the rest for a reload.
 import browser
 import icons { Icon }
+import json { Json }
 import router
 import widgets/toasts
 import ./angles
@@ -12,38 +14,79 @@ import ./playback
 import ./rhythms { Rhythm, Tempo }
 import ./turning
 
-live tune = melody.typed(garden.flower.melody)
-live angle = angles.typed(garden.flower.angle)
-live arms = lineup.written(band.chosen)
+// The piece, as it's written in a link.
+data Piece { tune: Text, angle: Text, arms: Text, tempo: Text, rhythm: Text }
+Piece is Json
+
+// All that had been made while the tab was at this address.
+data Visit { address: Text, piece: Piece, melody_text: Text }
+Visit is Json
+
+const visit_key = "visit"
+
+live piece = Piece {
+  tune: melody.typed(garden.flower.melody),
+  angle: angles.typed(garden.flower.angle),
+  arms: lineup.written(band.chosen),
+  tempo: "{playback.tempo}",
+  rhythm: playback.rhythm.name,
+}
+
+live visit = Visit { address: router.url, piece: @piece, melody_text: garden.melody_text }
 
 var is_loaded = false
 
 fn update_address() {
-  router.replace(
-    "?melody={@tune}&angle={@angle}&arms={@arms}&tempo={playback.tempo}&rhythm={playback.rhythm.name}"
-  )
+  Piece { tune, angle, arms, tempo, rhythm } = @piece
+  router.replace("?melody={tune}&angle={angle}&arms={arms}&tempo={tempo}&rhythm={rhythm}")
 }
 
-// Whatever is missing from the address, or can't be read, keeps its first value.
-fn load_address() {
-  if router.query("melody") is some(text) { garden.write_melody(text) }
-  if router.query("arms") is some(text) { band.seat_all(lineup.parse(text)) }
-  if angles.parse(setting("angle")) is some(wanted) { turning.turn_to(wanted) }
-  if Rhythm.from_name(setting("rhythm")) is some(rhythm) { playback.set_rhythm(rhythm) }
-  if setting("tempo").to_int() is some(number) and Tempo.of(number) is some(tempo) {
+// Whatever is missing from the address keeps its first value.
+fn piece_in_address() -> Piece {
+  Piece {
+    tune: router.query("melody") else @piece.tune,
+    angle: router.query("angle") else @piece.angle,
+    arms: router.query("arms") else @piece.arms,
+    tempo: router.query("tempo") else @piece.tempo,
+    rhythm: router.query("rhythm") else @piece.rhythm,
+  }
+}
+
+// A link may have been cut short or edited, so this skips whatever it can't read.
+fn open(given: Piece) {
+  garden.write_melody(given.tune)
+  band.seat_all(lineup.parse(given.arms))
+  if angles.parse(given.angle) is some(angle) { turning.turn_to(angle) }
+  if Rhythm.from_name(given.rhythm) is some(rhythm) { playback.set_rhythm(rhythm) }
+  if given.tempo.to_int() is some(number) and Tempo.of(number) is some(tempo) {
     playback.set_tempo(tempo)
   }
 }
 
-fn setting(name: Str) -> Text { router.query(name) else "" }
+fn last_visit() -> Visit? { json.try_decode<Visit>(try Storage.get(:session, visit_key)) }
 
-task keep_address {
-  restart on @tune, @angle, @arms, playback.tempo, playback.rhythm
+fn load() {
+  match last_visit() {
+    some(last) if last.address == router.url => {
+      open(last.piece)
+      garden.write_melody(last.melody_text)
+    }
+    else => open(piece_in_address())
+  }
+}
+
+task keep_piece {
+  restart on @visit
 
   if not @is_loaded {
     @is_loaded = true
-    load_address()
+    load()
     return
+  }
+
+  // If there's no room, the address is better than a stale visit.
+  if not Storage.set(:session, visit_key, json.encode(@visit)) {
+    _ = Storage.set(:session, visit_key, none)
   }
 
   update_address_soon()

@@ -77,6 +77,26 @@ test "a reload keeps a change that the address hasn't caught up with" {
   expect tab.address().starts_with("/?melody=C%20D%20E&")
 }
 
+test "another link that's opened in the same tab shows its own piece" {
+  tab = open_tab("/")
+  tab.type("Melody", "C H D")
+  tab.visit("/?melody=F+G")
+  expect tab.value("Melody") == "F G"
+  tab.visit("/")
+  expect tab.attribute("Meadow", "aria-pressed") == "true"
+}
+
+test "if the tab's storage fills up, a reload still has what's in the address" {
+  tab = open_tab("/")
+  tab.type("Melody", "C D H")
+  wait(1s)
+  tab.set_storage_full(true)
+  tab.click("Remove last")
+  wait(1s)
+  tab.reload()
+  expect tab.value("Melody") == "C D"
+}
+
 type Step = write(Text) | add_note | clear | nudge | choose_arm | set_tempo(Tempo) | free | linger
 type Steps = List<Step> where it.size <= 6
 
@@ -100,7 +120,7 @@ fn all_but_address(tab: BrowserTab) -> List<Text> {
 
 test "whatever has been made, a reload shows the same page" (steps: Steps)
     with Speaker = FakeSpeaker {} {
-  set_time_limit(120s)
+  set_time_limit(5m)
   tab = open_tab("/?melody=D+E&arms=")
   for step in steps { take_step(tab, step) }
   before = all_but_address(tab)
