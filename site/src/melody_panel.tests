@@ -49,3 +49,13 @@ test "a preset replaces the melody, even one with a mistake" {
   expect tab.value("Melody") == "C D E F G A B" and planted(tab) == "C D E F G A B"
   expect tab.attribute("Melody", "aria-invalid") == "false"
 }
+
+test "trying a preset, or a slip on Clear, doesn't lose someone's own melody" {
+  tab = open_tab("/")
+  tab.type("Melody", "G3 E | D C")
+  tab.click(each("Sakura", "Clear"))
+  tab.click("Scale")
+  tab.click("Bring back G3 E | D C")
+  expect tab.value("Melody") == "G3 E | D C"
+  expect drawn_seeds(tab)[..5].map(seed => seed.note) == ["G3", "E4", "D4", "C4", "G3"]
+}
