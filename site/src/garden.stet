@@ -15,6 +15,9 @@ pub var flower = first_flower()
 pub var melody_text: Text = Preset.meadow.notes
 pub var mistake: Mistake? = none
 
+// These are someone's own melodies that a button has replaced, as they were typed.
+pub var earlier_melodies = List<Text>()
+
 // The choice is remembered while its family is away, so turning back brings it back.
 var wanted_family: Family = 21
 
@@ -43,6 +46,18 @@ pub fn write_melody(text: Str) {
 
   @mistake = none
   @flower.plant(tune)
+}
+
+pub fn replace_melody(text: Str) {
+  claim @melody_text == text
+
+  // No melody of someone's own is lost, whether it's in the field or was replaced before.
+  claim (old @melody_text).is_blank()
+    or (any preset: Preset { preset.notes == old @melody_text })
+    or @earlier_melodies.has(old @melody_text)
+  claim every earlier in old @earlier_melodies { @earlier_melodies.has(earlier) }
+
+  write_melody(text)
 }
 
 pub fn add_note(note: Note) { write_melody("{@melody_text.trim()} {note.typed()}".trim()) }

@@ -10,6 +10,14 @@ pub view MelodyPanel() {
   // These are the only controls that may change the notes, so none of them may change the angle.
   claim never uses garden.set_angle
 
+  // Whatever isn't typing, or a single note, has to keep the melody that it replaces.
+  claim never uses garden.write_melody except [
+    MelodyField,
+    garden.add_note,
+    garden.remove_last_note,
+    garden.replace_melody,
+  ]
+
   live written = melody.words(garden.melody_text).size
   live is_full = @written >= melody.most_notes
 
@@ -24,7 +32,7 @@ pub view MelodyPanel() {
       <button class="ghost small" disabled={@written == 0} on.click={garden.remove_last_note()}>
         "Remove last"
       </button>
-      <button class="ghost small" disabled={@written == 0} on.click={garden.write_melody("")}>
+      <button class="ghost small" disabled={@written == 0} on.click={garden.replace_melody("")}>
         "Clear"
       </button>
     </div>
@@ -44,7 +52,7 @@ view Presets() {
     for preset in Preset.all {
       <button
         aria-pressed={garden.melody_text == preset.notes}
-        on.click={garden.write_melody(preset.notes)}
+        on.click={garden.replace_melody(preset.notes)}
       >
         {preset.title}
       </button>
