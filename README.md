@@ -3,7 +3,7 @@
 One melody is planted, a note to a seed, across the 400 seeds of a sunflower. The page measures which spirals the seeds form, and plays the arms that you choose on synthesized strings, from the center outward. An arm in a family of 13 finds the tune that's in every thirteenth note.
 
 - **Press Play** to hear the first four arms.
-- **Plant a melody** of up to 32 notes. Type it, as in `C D F# Bb3 - G5`, or use the piano keys. A dash is a rest. Octaves go from 2 to 6, and a note without one is in octave 4.
+- **Plant a melody** of up to 32 notes. Type it, as in `C D F# Bb3 - G5`, or use the piano keys. A dash is a rest. Octaves go from 2 to 6, and a note without one is in octave 4. If you try a preset or press Clear, your own melody waits under "Your melodies" until the tab is closed.
 - **Choose the spirals.** Pick a family, and then up to six arms in all, by number or by clicking a seed.
 - **Nudge the angle** with the buttons, by dragging a seed round the flower, or by letting it drift.
 - **Copy the link** to keep the piece or send it to a friend.

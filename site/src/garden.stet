@@ -57,7 +57,13 @@ pub fn replace_melody(text: Str) {
     or @earlier_melodies.has(old @melody_text)
   claim every earlier in old @earlier_melodies { @earlier_melodies.has(earlier) }
 
+  is_own = not @melody_text.is_blank() and Preset.all.all(preset => preset.notes != @melody_text)
+  if is_own { set_aside(@melody_text) }
   write_melody(text)
+}
+
+pub fn set_aside(take text: Text) {
+  if not @earlier_melodies.has(text) { @earlier_melodies.push(text) }
 }
 
 pub fn add_note(note: Note) { write_melody("{@melody_text.trim()} {note.typed()}".trim()) }

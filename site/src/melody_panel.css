@@ -15,3 +15,14 @@ textarea {
   grid-template-columns: repeat(3, 1fr);
   margin-top: -0.35rem;
 }
+
+.earlier {
+  align-items: center;
+}
+
+.earlier button span {
+  max-width: 9rem;
+  overflow: hidden;
+  text-overflow: ellipsis;
+  white-space: nowrap;
+}

@@ -39,6 +39,7 @@ pub view MelodyPanel() {
     // These grow with the melody. They come last, so that the keys don't move under a finger.
     <MelodyField/>
     <NoteRow label="The planted melody" tune={garden.flower.melody}/>
+    <EarlierMelodies/>
   </section>
 }
 
@@ -55,6 +56,22 @@ view Presets() {
         on.click={garden.replace_melody(preset.notes)}
       >
         {preset.title}
+      </button>
+    }
+  </div>
+}
+
+view EarlierMelodies() {
+  if garden.earlier_melodies.is_empty() { return }
+  <div class="choices earlier" role="group" aria-labelledby="earlier-title">
+    <span id="earlier-title" class="hint">"Your melodies:"</span>
+    for text in garden.earlier_melodies {
+      <button
+        aria-label="Bring back {text}"
+        aria-pressed={garden.melody_text == text}
+        on.click={garden.replace_melody(text)}
+      >
+        <span>{text}</span>
       </button>
     }
   </div>

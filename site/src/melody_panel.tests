@@ -59,3 +59,17 @@ test "trying a preset, or a slip on Clear, doesn't lose someone's own melody" {
   expect tab.value("Melody") == "G3 E | D C"
   expect drawn_seeds(tab)[..5].map(seed => seed.note) == ["G3", "E4", "D4", "C4", "G3"]
 }
+
+test "each of someone's own melodies is kept once, for as long as the tab is open" {
+  tab = open_tab("/")
+  tab.click("Scale")
+  for text in ["C D", "E F ?", "C D"] {
+    tab.type("Melody", text)
+    tab.click("Sakura")
+  }
+
+  tab.type("Melody", "G A")
+  tab.click("Bring back C D")
+  tab.visit("/?melody=B")
+  expect tab.texts(css(".earlier button")) == ["C D", "E F ?", "G A"]
+}

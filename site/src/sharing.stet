@@ -19,7 +19,7 @@ data Piece { tune: Text, angle: Text, arms: Text, tempo: Text, rhythm: Text }
 Piece is Json
 
 // All that had been made while the tab was at this address.
-data Visit { address: Text, piece: Piece, melody_text: Text }
+data Visit { address: Text, piece: Piece, melody_text: Text, earlier_melodies: List<Text> }
 Visit is Json
 
 const visit_key = "visit"
@@ -32,7 +32,12 @@ live piece = Piece {
   rhythm: playback.rhythm.name,
 }
 
-live visit = Visit { address: router.url, piece: @piece, melody_text: garden.melody_text }
+live visit = Visit {
+  address: router.url,
+  piece: @piece,
+  melody_text: garden.melody_text,
+  earlier_melodies: garden.earlier_melodies,
+}
 
 var is_loaded = false
 
@@ -66,12 +71,13 @@ fn open(given: Piece) {
 fn last_visit() -> Visit? { json.try_decode<Visit>(try Storage.get(:session, visit_key)) }
 
 fn load() {
-  match last_visit() {
-    some(last) if last.address == router.url => {
-      open(last.piece)
-      garden.write_melody(last.melody_text)
-    }
-    else => open(piece_in_address())
+  last = last_visit() else return open(piece_in_address())
+  for text in last.earlier_melodies { garden.set_aside(text) }
+  if last.address == router.url {
+    open(last.piece)
+    garden.write_melody(last.melody_text)
+  } else {
+    open(piece_in_address())
   }
 }
 
