@@ -73,3 +73,11 @@ test "each of someone's own melodies is kept once, for as long as the tab is ope
   tab.visit("/?melody=B")
   expect tab.texts(css(".earlier button")) == ["C D", "E F ?", "G A"]
 }
+
+test "removing the last note leaves the bars and lines as they were typed" {
+  tab = open_tab("/")
+  tab.click("Clear")
+  tab.paste("Melody", "C, D | E F\nG A | B")
+  tab.click("Remove last")
+  expect tab.value("Melody") == "C, D | E F\nG A |"
+}
