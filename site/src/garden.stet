@@ -68,8 +68,4 @@ pub fn set_aside(take text: Text) {
 
 pub fn add_note(note: Note) { write_melody("{@melody_text.trim()} {note.typed()}".trim()) }
 
-pub fn remove_last_note() {
-  var words = melody.words(@melody_text)
-  _ = words.pop()
-  write_melody(words.join(" "))
-}
+pub fn remove_last_note() { write_melody(melody.without_last_word(@melody_text)) }

@@ -26,6 +26,12 @@ pub fn words(text: Str) -> List<Text> {
   found
 }
 
+pub fn without_last_word(text: Str) -> Text {
+  var kept = words(text)
+  _ = kept.pop()
+  kept.join(" ")
+}
+
 pub fn typed(tune: [Note]) -> Text { tune.map(note => note.typed()).join(" ") }
 
 pub fn Mistake.advice(self) -> Text {

@@ -18,3 +18,9 @@ test "any text gives a note for each word, or else some advice" (text: Text) {
 test "every preset reads, and gives arms of 8 and 13 all of its notes" (preset: Preset) {
   expect parse(preset.notes).size.gcd(8 * 13) == 1
 }
+
+test "removing the last word leaves all that was typed before it" (before: Text, note: Note) {
+  expect without_last_word("{before} {note.typed()}{each("", " |\n")}") == before.trim_end()
+}
+
+expect without_last_word(" | ") == ""
