@@ -66,6 +66,6 @@ pub fn set_aside(take text: Text) {
   if not @earlier_melodies.has(text) { @earlier_melodies.push(text) }
 }
 
-pub fn add_note(note: Note) { write_melody("{@melody_text.trim()} {note.typed()}".trim()) }
+pub fn add_note(note: Note) { write_melody(melody.with_note(@melody_text, note)) }
 
 pub fn remove_last_note() { write_melody(melody.without_last_word(@melody_text)) }

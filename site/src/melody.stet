@@ -26,10 +26,16 @@ pub fn words(text: Str) -> List<Text> {
   found
 }
 
+// These two edits leave the bars and lines as they were typed.
+pub fn with_note(text: Str, note: Note) -> Text {
+  needs_space = text.bytes.last() is some(last) and not last.is_space()
+  if needs_space { "{text} {note.typed()}" } else { "{text}{note.typed()}" }
+}
+
 pub fn without_last_word(text: Str) -> Text {
-  var kept = words(text)
-  _ = kept.pop()
-  kept.join(" ")
+  all = words(text)
+  last = all.last() else return ""
+  text.cut_last_text(last).0.trim_end()
 }
 
 pub fn typed(tune: [Note]) -> Text { tune.map(note => note.typed()).join(" ") }

@@ -24,3 +24,10 @@ test "removing the last word leaves all that was typed before it" (before: Text,
 }
 
 expect without_last_word(" | ") == ""
+
+test "adding a note leaves all that was typed, and adds one word" (before: Text, note: Note) {
+  after = with_note(before, note)
+  expect after.starts_with(before) and words(after) == words(before) + [note.typed()]
+}
+
+expect with_note("C D\n", :rest) == "C D\n-"
