@@ -31,3 +31,11 @@ test "adding a note leaves all that was typed, and adds one word" (before: Text,
 }
 
 expect with_note("C D\n", :rest) == "C D\n-"
+
+test "any kind of space separates notes" {
+  expect typed(parse("C{each("\u{2009}", "\u{202f}", "\u{2028}", "\u{3000}")}D")) == "C D"
+}
+
+test "any kind of dash is a rest" {
+  expect typed(parse("C {each("-", "‐", "‑", "‒", "–", "—", "―", "−", "－")} D")) == "C - D"
+}
