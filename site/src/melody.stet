@@ -1,4 +1,5 @@
 // A melody, and how it's read from what someone types.
+import unicode
 import ./notes { Note }
 
 pub const most_notes = 32
@@ -18,11 +19,11 @@ pub fn parse(text: Str) -> Melody fails Mistake {
   found
 }
 
-// Commas, bar lines and the no-break spaces of pasted text all separate notes, as spaces do.
+// Commas and bar lines separate notes, as any kind of space does.
 pub fn words(text: Str) -> List<Text> {
-  spaced = text.replace(",", " ").replace("|", " ").replace("\u{a0}", " ")
+  spaced = text.replace(",", " ").replace("|", " ")
   var found = List<Text>()
-  for word in spaced.words() { found.push(word) }
+  for word in unicode.words(spaced) { found.push(word) }
   found
 }
 

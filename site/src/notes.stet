@@ -1,4 +1,5 @@
 // Notes, and how they're written.
+import unicode
 
 pub table Letter | title: Str | semitones: Int {
   c              | "C"        | 0
@@ -57,11 +58,17 @@ pub fn Note.typed(self) -> Text {
 
 // Reads a word such as "C", "f#", "Bb3" or "-".
 pub fn Note.parse(word: Str) -> Note? {
-  if word is "-" | "–" | "." { return Note.rest }
+  if word == "." or is_dash(word) { return Note.rest }
   letter = try Letter.from_name(word.first_bytes(1).lower_ascii())
   (accidental, digits) = split_accidental(word[1..])
   octave = if digits.is_empty() { middle_octave } else { try digits.parse_digits(10) }
   Note.tone(Tone { letter, accidental, octave: try Octave.of(octave) })
+}
+
+// Unicode doesn't count the minus sign as a dash, but it looks like one.
+fn is_dash(word: Str) -> Bool {
+  [only] = word.chars.list() else return false
+  only == '−' or unicode.category(only) is :dash_punctuation
 }
 
 fn split_accidental(text: Str) -> (Accidental, Str) {
