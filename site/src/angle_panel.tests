@@ -67,3 +67,16 @@ test "a drift turns back at the end of the range" {
   wait(1s)
   expect tab.value(field) == "179.985°"
 }
+
+test "tabbing past the angle doesn't end a drift" {
+  tab = open_tab("/")
+  tab.click("Let it drift")
+  tab.press_in("+0.01", "shift+tab")
+
+  // It stands still meanwhile, so that an angle can be typed.
+  wait(1s)
+  expect tab.is_focused(field) and tab.value(field) == "137.508°"
+  tab.press("shift+tab")
+  wait(1s)
+  expect tab.value(field) == "137.528°" and tab.is_checked("Let it drift")
+}
