@@ -18,3 +18,12 @@ test "holding the play key doesn't pause again" {
   tab.key_repeat("p")
   expect tab.is_visible("Pause")
 }
+
+test "tabbing through every control changes nothing" {
+  tab = open_tab("/")
+  tab.click("Let it drift")
+  tab.focus("Play")
+  before = tab.screen()
+  while not tab.is_focused("Remove arm 12 of 34") { tab.press("tab") }
+  expect tab.screen() == before
+}
