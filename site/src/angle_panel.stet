@@ -20,7 +20,10 @@ pub view AnglePanel() {
         inputmode="decimal"
         autocomplete="off"
         value="{angles.typed(@angle)}°"
-        on.focus={turning.set_drifting(false)}
+        on.focus={turning.set_held(true)}
+        on.blur={turning.set_held(false)}
+        on.click={turning.set_drifting(false)}
+        on.beforeinput={turning.set_drifting(false)}
         on.change={enter_angle(value)}
       />
       <Nudge change={10} label="+0.01"/>

@@ -80,3 +80,14 @@ test "tabbing past the angle doesn't end a drift" {
   wait(1s)
   expect tab.value(field) == "137.528°" and tab.is_checked("Let it drift")
 }
+
+test "starting to type an angle ends a drift" {
+  tab = open_tab("/")
+  tab.click("Let it drift")
+  tab.press_in("+0.01", "shift+tab")
+  for key in ["9", "0"] { tab.press(key) }
+  expect not tab.is_checked("Let it drift")
+  tab.press("tab")
+  wait(1s)
+  expect tab.value(field) == "90.000°"
+}

@@ -5,6 +5,9 @@ import ./garden
 
 pub var is_drifting = false
 
+// A drift waits while the angle's field has the focus, or nobody could type there.
+var is_held = false
+
 // Whoever sets the angle by hand wants it to stay there.
 pub fn turn_to(angle: Angle) {
   claim garden.flower.angle == angle and not @is_drifting
@@ -17,6 +20,8 @@ pub fn nudge(change: Int) { turn_to(angles.nudged(garden.flower.angle, change)) 
 
 pub fn set_drifting(is_on: Bool) { @is_drifting = is_on }
 
+pub fn set_held(is_on: Bool) { @is_held = is_on }
+
 // The angle creeps by a tenth of a degree in five seconds, and turns back at either end.
 task drift {
   run while @is_drifting
@@ -24,6 +29,7 @@ task drift {
   var step = 1
   loop {
     await sleep(50ms)
+    if @is_held { continue }
     if Angle.of(garden.flower.angle + step) is none { step = -step }
     garden.set_angle(angles.nudged(garden.flower.angle, step))
   }
