@@ -71,3 +71,8 @@ test "with no arms left, the page says how to choose one" {
   for arm in quartet { tab.click("Remove {arm}") }
   expect tab.is_visible("No arms are chosen. Pick a number above, or a seed in the flower.")
 }
+
+test "a tune's octaves can be read without a mouse" {
+  tab = open_tab("/")
+  expect tune_of(tab, "arm 1 of 8") == "A3 – A D C E G C D G E"
+}
