@@ -1,4 +1,5 @@
 import test_tabs { BrowserTab, css, open_tab }
+import ./melody { Melody }
 
 with test_tabs
 
@@ -75,4 +76,13 @@ test "with no arms left, the page says how to choose one" {
 test "a tune's octaves can be read without a mouse" {
   tab = open_tab("/")
   expect tune_of(tab, "arm 1 of 8") == "A3 – A D C E G C D G E"
+}
+
+test "any tune that's copied out as it's shown has its seeds' notes" (planted: Melody) {
+  set_time_limit(120s)
+  tab = open_tab("/?melody={melody.typed(planted).replace("#", "%23")}&arms=sky.harp.1.13")
+  copied = melody.parse(tune_of(tab, "arm 1 of 13"))
+  for seed in 0..400 by 13 {
+    expect copied[seed / 13 % copied.size] == planted[seed % planted.size]
+  }
 }
