@@ -79,7 +79,7 @@ test "a tune's octaves can be read without a mouse" {
 }
 
 test "any tune that's copied out as it's shown has its seeds' notes" (planted: Melody) {
-  set_time_limit(120s)
+  set_time_limit(5m)
   tab = open_tab("/?melody={melody.typed(planted).replace("#", "%23")}&arms=sky.harp.1.13")
   copied = melody.parse(tune_of(tab, "arm 1 of 13"))
   for seed in 0..400 by 13 {

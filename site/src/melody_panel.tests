@@ -8,7 +8,7 @@ fn planted(tab: BrowserTab) -> Text { tab.texts(css(".melody .notes li")).join("
 test "a typed melody is planted at once" {
   tab = open_tab("/")
   tab.type("Melody", "c f# bb3")
-  expect planted(tab) == "C F♯ B♭"
+  expect planted(tab) == "C F♯ B♭3"
   expect drawn_seeds(tab).count(seed => seed.note == "C4") == 134
   expect drawn_seeds(tab).count(seed => seed.note == "B♭3") == 133
 }
@@ -31,7 +31,7 @@ test "a melody can be played in on the keys" {
     tab.click(key)
   }
 
-  expect tab.value("Melody") == "G3 Eb - C5" and planted(tab) == "G E♭ – C"
+  expect tab.value("Melody") == "G3 Eb - C5" and planted(tab) == "G3 E♭ – C5"
 }
 
 test "the keys stop when the melody is full" {

@@ -11,10 +11,11 @@
 li {
   display: grid;
   place-items: center;
-  width: 1.35rem;
+  min-width: 1.35rem;
   height: 1.35rem;
   margin: 0.6rem 0 0;
-  border-radius: 50%;
+  padding: 0 0.15rem;
+  border-radius: 1rem;
   background: var(--note-color);
   color: #140b03;
   font-size: 0.68rem;

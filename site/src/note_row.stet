@@ -15,7 +15,7 @@ pub view NoteRow(label: Str, tune: [Note], sounding: Int? = none) {
         style.--shade={shade}
         title={note.title()}
       >
-        {note.symbol()}
+        {note.short_title()}
       </li>
     }
   </ol>

@@ -49,6 +49,11 @@ pub fn Note.title(self) -> Text {
   "{@symbol()}{tone.octave}"
 }
 
+// The note with its octave only where that has to be typed, such as "F♯" or "B♭3".
+pub fn Note.short_title(self) -> Text {
+  if self is :tone(tone) and tone.octave != middle_octave { @title() } else { @symbol() }
+}
+
 // The shortest way to type the note.
 pub fn Note.typed(self) -> Text {
   :tone(tone) = self else return "-"
