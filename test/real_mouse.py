@@ -1,0 +1,42 @@
+#!/usr/bin/env -S python3 -B
+"""Sends the built page what a page test can't: a mouse whose release never arrives."""
+import os
+import unittest
+
+import chromium
+
+# These are places on the flower, as fractions of its width and height.
+RIGHT, BOTTOM, LEFT = (0.85, 0.5), (0.5, 0.85), (0.15, 0.5)
+
+
+def mouse(tab, kind, place, button="none", buttons=0):
+    box = tab.run("document.querySelector('.head').getBoundingClientRect().toJSON()")
+    x, y = box["x"] + place[0] * box["width"], box["y"] + place[1] * box["height"]
+    tab.call("Input.dispatchMouseEvent", type=kind, x=x, y=y, button=button, buttons=buttons)
+    tab.run("new Promise(requestAnimationFrame)")
+
+
+def angle(tab):
+    return tab.run("document.querySelector('[aria-label=\"Angle in degrees\"]').value")
+
+
+class RealMouse(unittest.TestCase):
+    @classmethod
+    def setUpClass(cls):
+        cls.browser = cls.enterClassContext(chromium.browsing(os.environ["SITE"]))
+
+    def open_and_press(self):
+        tab = chromium.Tab(self.browser, "/", "")
+        self.addCleanup(tab.close)
+        mouse(tab, "mousePressed", RIGHT, "left", buttons=1)
+        return tab
+
+    def test_a_click_that_opens_a_menu_doesnt_start_a_drag(self):
+        tab = self.open_and_press()
+        mouse(tab, "mousePressed", RIGHT, "right", buttons=3)
+        mouse(tab, "mouseMoved", BOTTOM)
+        self.assertEqual(angle(tab), "137.508°")
+
+
+if __name__ == "__main__":
+    unittest.main()
