@@ -37,6 +37,23 @@ class RealMouse(unittest.TestCase):
         mouse(tab, "mouseMoved", BOTTOM)
         self.assertEqual(angle(tab), "137.508°")
 
+    def test_however_a_press_ends_the_flower_turns_only_while_the_button_is_down(self):
+        endings = {
+            "released": ("mouseReleased", BOTTOM, "left"),
+            "released outside": ("mouseReleased", (0.5, -0.05), "left"),
+            "taken by a menu": ("mousePressed", BOTTOM, "right", 3),
+            "never reported": ("mouseMoved", BOTTOM),
+        }
+        for name, ending in endings.items():
+            with self.subTest(ending=name):
+                tab = self.open_and_press()
+                mouse(tab, "mouseMoved", BOTTOM, "left", buttons=1)
+                dragged_to = angle(tab)
+                self.assertTrue(dragged_to.startswith("137.9"), dragged_to)
+                mouse(tab, *ending)
+                mouse(tab, "mouseMoved", LEFT)
+                self.assertEqual(angle(tab), dragged_to)
+
 
 if __name__ == "__main__":
     unittest.main()
