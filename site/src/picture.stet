@@ -25,6 +25,7 @@ pub view Picture() {
       on.pointermove={pointing.move(event)}
       on.pointerup={pointing.release(event)}
       on.pointercancel={pointing.cancel(event)}
+      on.lostpointercapture={pointing.lose(event)}
       on.pointerleave={pointing.leave()}
     >
       <Seeds/>

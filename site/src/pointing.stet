@@ -61,6 +61,11 @@ pub fn cancel(event: PointerEvent) {
   }
 }
 
+// If a menu or another window takes the release, this is all that the page hears of it.
+pub fn lose(event: PointerEvent) {
+  if @hold?.pointer == event.id and event.target_is_self { @hold = none }
+}
+
 pub fn leave() { @spot = none }
 
 fn is_another_finger(event: PointerEvent) -> Bool {
