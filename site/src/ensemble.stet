@@ -69,6 +69,7 @@ pub fn Ensemble.free_seat(self) -> Seat? {
 // Seats a part, in place of any that has its seat.
 pub fn Ensemble.put(edit self, part: Part) {
   claim @choices.has(part)
+  claim every choice in old @choices { choice.seat == part.seat or @choices.has(choice) }
 
   match @choices.find_where(choice => choice.seat == part.seat) {
     some(at) => @choices[at] = part
@@ -78,6 +79,16 @@ pub fn Ensemble.put(edit self, part: Part) {
 
 // Returns false if every seat is taken.
 pub fn Ensemble.add(edit self, arm: Arm) -> Bool {
+  claim if result {
+    any choice in @choices { choice.arm == arm }
+  }
+
+  claim result or every seat: Seat {
+    any choice in @choices { choice.seat == seat }
+  }
+
+  claim every choice in old @choices { @choices.has(choice) }
+
   seat = @free_seat() else return false
   @put(Part { seat, instrument: seat.instrument, arm })
   true
@@ -85,6 +96,7 @@ pub fn Ensemble.add(edit self, arm: Arm) -> Bool {
 
 pub fn Ensemble.remove(edit self, seat: Seat) {
   claim every choice in @choices { choice.seat != seat }
+  claim every choice in old @choices { choice.seat == seat or @choices.has(choice) }
 
   at = @choices.find_where(choice => choice.seat == seat) else return
   _ = @choices.remove(at)
