@@ -12,6 +12,7 @@ import ./melody_panel { MelodyPanel }
 import ./performance { Performance }
 import ./playback
 import ./picture { Caption, Picture }
+import ./progress
 import ./spiral_panel { SpiralPanel }
 import ./sunflower { Sunflower }
 
@@ -30,6 +31,9 @@ claim never uses sharing.load except [sharing.keep_piece]
 claim never uses Performance.advance except [playback.play_tick]
 claim never uses playback.send except [playback.play_tick]
 claim never uses Speaker.play except [playback.send, playback.audition]
+
+// No change of angle, melody or players sends everyone back to the center.
+claim never uses progress.rewind except [Transport]
 
 view Page() {
   <main class="dark" on.keydown={keys.press(event)}>

@@ -6,6 +6,7 @@ import ./garden
 import ./lights { Flash }
 import ./notes { Note }
 import ./performance { Performance, Pluck }
+import ./progress
 import ./rhythms { Rhythm, Tempo }
 import ./speaker { Sound, Speaker }
 
@@ -19,14 +20,12 @@ pub var is_playing = false
 pub var tempo: Tempo = 104
 pub var rhythm = Rhythm.steady
 
-var progress = Performance()
-
 pub fn set_tempo(wanted: Tempo) { @tempo = wanted }
 
 pub fn set_rhythm(wanted: Rhythm) { @rhythm = wanted }
 
 pub fn rewind() {
-  @progress = Performance()
+  progress.rewind()
   lights.clear()
 }
 
@@ -56,7 +55,7 @@ pub action audition(note: Note) {
 task forget_empty_seats {
   restart on band.parts
 
-  @progress.forget_all_but(band.parts)
+  progress.forget_empty_seats()
   lights.forget_all_but(band.parts)
 }
 
@@ -96,13 +95,11 @@ fn play_tick(at: F64) {
   // What's sent is the next seed along a spiral of the flower that's shown, with that seed's note.
   claim before send(pluck, _) {
     (old garden.flower).families.has(pluck.part.arm.family)
-      and pluck.seed == (old @progress).next_seed(pluck.part)
+      and pluck.seed == (old progress.so_far).next_seed(pluck.part)
       and pluck.note == (old garden.flower).note(pluck.seed)
   }
 
-  // This is band.parts, worked out again because a proof can't see into a live value.
-  parts = band.chosen.parts(garden.flower.families)
-  for pluck in @progress.advance(garden.flower, parts, @rhythm) { send(pluck, at) }
+  for pluck in progress.advance(@rhythm) { send(pluck, at) }
 }
 
 fn send(pluck: Pluck, at: F64) {

@@ -1,0 +1,34 @@
+// How far the page's playheads have got. This is kept out of playback.stet, so that they can be
+// moved only by the functions here.
+import ./band
+import ./ensemble { Part }
+import ./garden
+import ./performance { Performance, Pluck }
+import ./rhythms { Rhythm }
+
+pub var so_far = Performance()
+
+pub fn rewind() { @so_far = Performance() }
+
+pub fn advance(rhythm: Rhythm) -> List<Pluck> {
+  // A tick leaves each playhead on the seed that it plucked, or else where it was.
+  claim every pluck in result { @so_far.last_seed(pluck.part) == pluck.seed }
+  claim every part: Part {
+    has_played = any pluck in result { pluck.part.seat == part.seat }
+    has_played or @so_far.last_seed(part) == (old @so_far).last_seed(part)
+  }
+
+  @so_far.advance(garden.flower, present_parts(), rhythm)
+}
+
+pub fn forget_empty_seats() {
+  // Everyone who's still playing keeps their place.
+  claim every part in band.chosen.parts(garden.flower.families) {
+    @so_far.last_seed(part) == (old @so_far).last_seed(part)
+  }
+
+  @so_far.forget_all_but(present_parts())
+}
+
+// This is band.parts, worked out again because a proof can't see into a live value.
+fn present_parts() -> List<Part> { band.chosen.parts(garden.flower.families) }
