@@ -2,6 +2,7 @@
 // to change the flower is by calling a function there.
 import ./angles { Angle }
 import ./garden
+import ./seeds { Seed }
 
 pub var is_drifting = false
 
@@ -11,12 +12,17 @@ var is_held = false
 // Whoever sets the angle by hand wants it to stay there.
 pub fn turn_to(angle: Angle) {
   claim garden.flower.angle == angle and not @is_drifting
+  claim every seed: Seed { garden.flower.note(seed) == (old garden.flower).note(seed) }
 
   @is_drifting = false
   garden.set_angle(angle)
 }
 
-pub fn nudge(change: Int) { turn_to(angles.nudged(garden.flower.angle, change)) }
+pub fn nudge(change: Int) {
+  claim every seed: Seed { garden.flower.note(seed) == (old garden.flower).note(seed) }
+
+  turn_to(angles.nudged(garden.flower.angle, change))
+}
 
 pub fn set_drifting(is_on: Bool) { @is_drifting = is_on }
 
