@@ -12,11 +12,17 @@ It's written in Stet, whose pages are experimental. It has only been tried in Ch
 
     stet run --watch     # serves it on port 8080, and needs Node 22.15 or later
     stet test            # runs the tests, some of them in Chromium
-    stet test --scripts  # also listens to the real sound, and needs Python 3.11 or later
+    stet test --scripts  # also tries the real sound and mouse, and needs Python 3.11 or later
     stet prove           # proves the claims
     stet release         # writes the site to site/dist
 
 After a change to how the spirals are measured, also run `stet run slow/every_angle.stet --release`.
+
+## Questions for the owner
+
+- **Should short spirals at the rim count as a family?** A family needs two pairs of neighbors for each arm. At 1% of angles, that leaves out a spacing that has the nearest neighbors of 100 seeds or more, such as 60 at 137.965°, or 59 at 85.4°. Asking for one pair would offer more families, whose arms are neighbors for only a step or two.
+- **Should an arm play only where its spiral is visible?** It plays from the center to the rim. At the golden angle, only 22 of the 392 steps in the family of 8 join neighbors. Playing just those would leave each arm about four notes.
+- **Should players who regroup onto the same arm be spread out?** They now share it, as two of the first four do at 144°.
 
 ## The rules, and what's proved
 
@@ -29,20 +35,20 @@ After a change to how the spirals are measured, also run `stet run slow/every_an
 **Within a family of thirteen arms, each arm plays seeds exactly thirteen apart.**
 
 - Proved, of each tick that the page plays: every player who's due plucks once, in a family that the flower has. The seed is exactly that family's count beyond the player's last one, or else it's the arm's first, if they were at the rim or are new to the arm. A tick moves no playhead without a pluck. Every pluck but a rest is handed to the speaker once, with its seed's note and its player's instrument.
-- Also proved: every arm is due at a steady pace, and removing one player doesn't move another's playhead.
-- Only tested: that the ticks keep coming at the tempo, and that a playhead keeps its place between them, as through a pause or a nudge. The tests listen to the page out to the rim and round again, in both rhythms.
+- Also proved: every arm is due at a steady pace, adding or removing a player keeps the others, and forgetting a player's playhead doesn't move another's. The compiler checks that only the controls under the flower can call `rewind`.
+- Only tested: that the ticks keep coming at the tempo, that each button adds or removes the right player, and that a playhead keeps its place between them, as through a pause or a nudge. The tests listen to the page out to the rim and round again, in both rhythms.
 
 **Changing the angle never changes a seed's note.**
 
-- Proved: `garden.set_angle` keeps every seed's note, and a planted melody repeats from the first seed to the last.
+- Proved: `garden.set_angle`, `turning.turn_to` and `turning.nudge` keep every seed's note, and a planted melody repeats from the first seed to the last.
 - Checked by the compiler, for the whole page: the buttons, the field, the slider, the keys, a drag and the drift can turn the flower only through `set_angle`, and can't plant notes. Only the melody's controls and the loading of a link can do that.
-- Where that stops: a new function in garden.stet that assigned a whole flower would need a claim of its own. That a link is loaded only once, and that the picture shows each seed's note, is only tested.
+- Where that stops: a new function in garden.stet that assigned a whole flower would need a claim of its own, if a handler or the drift called it directly. That a link is loaded only once, and that the picture shows each seed's note, is only tested.
 
-It's also proved that players regroup into the closest family, and that the two rhythms space their notes, as described below. The claims about the page's own state rest on Stet's experimental model of pages.
+It's also proved that players regroup into the closest family, and that the two rhythms space their notes, as described below. So is that a preset or Clear keeps the melody that it replaces, unless that's blank or a preset. Showing and storing those melodies is only tested. The claims about the page's own state rest on Stet's experimental model of pages.
 
 Everything else is only tested: reading melodies and links, each note's pitch, the strings' tuning, and all that the page draws and its controls do.
 
-**The sound itself is only tested.** The page tests listen through a fake speaker. test/real_speaker.py listens to the built page's Web Audio output in Chromium. It checks one note live, for its pitch. For the rest it steps the page's clock and renders the audio offline, so that a busy machine can't change the result. There it checks pitches to a tenth of a semitone, times to 2 ms, left and right, stalls, interruptions, and that six players in unison don't clip. Nothing checks the timbre, or the timing on a real device.
+**The sound itself is only tested.** The page tests listen through a fake speaker. test/real_speaker.py listens to the built page's Web Audio output in Chromium. It checks one note live, for its pitch. For the rest it steps the page's clock and renders the audio offline, so that a busy machine can't change the result. There it checks pitches to a tenth of a semitone, times to 2 ms, left and right, stalls, interruptions, and that six players in unison don't clip, in six loud pieces. Nothing checks the timbre, or the timing on a real device.
 
 ## What the brief left open
 
@@ -61,7 +67,7 @@ It's all in site/src, with each file's tests beside it.
 | | |
 |-|-|
 | Rules, with no vars or views | notes, melody, angles, seeds, spirals, arms, sunflower, ensemble, lineup, rhythms, performance, strings, twist, drawing |
-| State | garden, turning, band, playback, lights, pointing, sharing |
+| State | garden, turning, band, progress, playback, lights, pointing, sharing |
 | Sound | speaker (the port), web_audio |
 | Views | app, picture, petals, trails, playheads, transport, keyboard, keys, note_row and the four panels |
 
