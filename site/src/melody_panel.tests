@@ -81,3 +81,54 @@ test "removing the last note leaves the bars and lines as they were typed" {
   tab.click("Remove last")
   expect tab.value("Melody") == "C, D | E F\nG A |"
 }
+
+const meadow = "A3 C D E G A G E - D C"
+const undo = "ctrl+z"
+const redo = "ctrl+shift+z"
+
+fn paste_over(tab: BrowserTab, text: Str) {
+  tab.press_in("Melody", "ctrl+a")
+  tab.paste("Melody", text)
+}
+
+test "undo takes back a paste, and redo restores it" {
+  tab = open_tab("/")
+  paste_over(tab, "G E G")
+  tab.press(undo)
+  expect tab.value("Melody") == meadow and planted(tab) == "A3 C D E G A G E – D C"
+  tab.press(redo)
+  expect tab.value("Melody") == "G E G" and planted(tab) == "G E G"
+}
+
+test "once a button has changed the melody, undo and redo do nothing" {
+  set_time_limit(120s)
+  (button, text) = each(
+    ("Scale", "C D E F G A B"),
+    ("Add F4", "G E G F"),
+    ("Add a rest", "G E G -"),
+    ("Remove last", "G E"),
+    ("Clear", ""),
+  )
+  tab = open_tab("/")
+  paste_over(tab, "G E G")
+  tab.click(button)
+  tab.click("Melody")
+  for key in [undo, undo, undo, redo, redo] {
+    tab.press(key)
+    expect tab.value("Melody") == text
+    expect planted(tab) == if text == "" { "G E G" } else { text.replace("-", "–") }
+  }
+}
+
+test "the same goes for a melody that was deleted and typed key by key" {
+  set_time_limit(120s)
+  tab = open_tab("/")
+  tab.press_in("Melody", "ctrl+a")
+  for key in ["backspace", "g", "space", "e", "space", "g"] { tab.press(key) }
+  expect tab.value("Melody") == "g e g"
+  tab.click("Scale")
+  for key in List.filled(6, undo) + List.filled(6, redo) {
+    tab.press_in("Melody", key)
+    expect tab.value("Melody") == "C D E F G A B"
+  }
+}
