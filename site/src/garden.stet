@@ -15,6 +15,9 @@ pub var flower = first_flower()
 pub var melody_text: Text = Preset.meadow.notes
 pub var mistake: Mistake? = none
 
+// This counts the changes to the text that weren't made in its field.
+pub var rewrites = 0
+
 // These are someone's own melodies that a button has replaced, as they were typed.
 pub var earlier_melodies = List<Text>()
 
@@ -37,7 +40,8 @@ pub fn set_angle(angle: Angle) {
   if angle != @flower.angle { @flower.turn_to(angle) }
 }
 
-pub fn write_melody(text: Str) {
+pub fn write_melody(text: Str, is_typed: Bool = false) {
+  if not is_typed and text != @melody_text { @rewrites += 1 }
   @melody_text = text
   tune = melody.parse(text) catch found {
     @mistake = found

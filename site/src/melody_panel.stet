@@ -78,7 +78,10 @@ view EarlierMelodies() {
 }
 
 view MelodyField() {
+  // A browser's undo steps fit only the text that was typed, and would garble any other. A new key
+  // gives a new field, which has none.
   <textarea
+    key={garden.rewrites}
     aria-label="Melody"
     aria-describedby="melody-advice"
     aria-invalid={garden.mistake is not none}
@@ -86,7 +89,7 @@ view MelodyField() {
     spellcheck="false"
     autocomplete="off"
     value={garden.melody_text}
-    on.input={garden.write_melody(value)}
+    on.input={garden.write_melody(value, is_typed: true)}
   ></textarea>
   <p id="melody-advice" class="hint" class.mistake={garden.mistake is not none} role="status">
     match garden.mistake {

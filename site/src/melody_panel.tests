@@ -92,6 +92,7 @@ fn paste_over(tab: BrowserTab, text: Str) {
 }
 
 test "undo takes back a paste, and redo restores it" {
+  set_time_limit(120s)
   tab = open_tab("/")
   paste_over(tab, "G E G")
   tab.press(undo)
@@ -131,6 +132,28 @@ test "the same goes for a melody that was deleted and typed key by key" {
     tab.press_in("Melody", key)
     expect tab.value("Melody") == "C D E F G A B"
   }
+}
+
+test "typing after a button can be undone as far as the button, and redone" {
+  set_time_limit(120s)
+  tab = open_tab("/")
+  paste_over(tab, "G E G")
+  tab.click("Scale")
+  paste_over(tab, "A B")
+  for _ in 0..2 { tab.press(undo) }
+  expect tab.value("Melody") == "C D E F G A B"
+  for _ in 0..2 { tab.press(redo) }
+  expect tab.value("Melody") == "A B" and tab.is_focused("Melody")
+}
+
+test "a button that doesn't change the melody leaves its typing to be undone" {
+  set_time_limit(120s)
+  tab = open_tab("/")
+  paste_over(tab, "C D E F G A B")
+  tab.click("Scale")
+  tab.click("Lucas")
+  tab.press_in("Melody", undo)
+  expect tab.value("Melody") == meadow
 }
 
 table Button | label: Str {
