@@ -156,6 +156,18 @@ test "a button that doesn't change the melody leaves its typing to be undone" {
   expect tab.value("Melody") == meadow
 }
 
+test "redoing a paste over a line break doesn't empty the field" {
+  set_time_limit(120s)
+  tab = open_tab("/")
+  paste_over(tab, "G E G")
+  tab.press("enter")
+  for _ in 0..3 { paste_over(tab, "G E G") }
+  for key in [undo, undo, undo, redo, redo, redo] {
+    tab.press(key)
+    expect tab.value("Melody") is "G E G" | "G E G\n"
+  }
+}
+
 table Button | label: Str {
   scale      | "Scale"
   meadow     | "Meadow"
