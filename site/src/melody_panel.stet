@@ -5,6 +5,7 @@ import ./melody { Preset }
 import ./note_row { NoteRow }
 import ./notes { Note }
 import ./playback
+import ./undoing
 
 pub view MelodyPanel() {
   // These are the only controls that may change the notes, so none of them may change the angle.
@@ -78,6 +79,13 @@ view EarlierMelodies() {
 }
 
 view MelodyField() {
+  // Chromium can garble even plain typing as it undoes it, if that ended in a line break.
+  var past = undoing.Past()
+
+  fn take_input(input: EventHandle, text: Str) {
+    if @past.admit(input, garden.melody_text, text) { garden.write_melody(text, is_typed: true) }
+  }
+
   // A browser's undo steps fit only the text that was typed, and would garble any other. A new key
   // gives a new field, which has none.
   <textarea
@@ -89,7 +97,7 @@ view MelodyField() {
     spellcheck="false"
     autocomplete="off"
     value={garden.melody_text}
-    on.input={garden.write_melody(value, is_typed: true)}
+    on.input={take_input(event.handle, value)}
   ></textarea>
   <p id="melody-advice" class="hint" class.mistake={garden.mistake is not none} role="status">
     match garden.mistake {
