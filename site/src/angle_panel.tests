@@ -91,3 +91,10 @@ test "starting to type an angle ends a drift" {
   wait(1s)
   expect tab.value(field) == "90.000°"
 }
+
+test "undo doesn't garble an angle that the page has put back" {
+  set_time_limit(120s)
+  tab = open_tab("/")
+  for key in ["ctrl+a", "backspace", "enter", "ctrl+z"] { tab.press_in(field, key) }
+  expect tab.value(field) == "137.508°"
+}
