@@ -3,7 +3,7 @@ import ./looking { drawn_seeds }
 
 with test_tabs
 
-fn planted(tab: BrowserTab) -> Text { tab.texts(css(".melody .notes li")).join(" ") }
+pub fn planted(tab: BrowserTab) -> Text { tab.texts(css(".melody .notes li")).join(" ") }
 
 test "a typed melody is planted at once" {
   tab = open_tab("/")
@@ -83,10 +83,10 @@ test "removing the last note leaves the bars and lines as they were typed" {
 }
 
 const meadow = "A3 C D E G A G E - D C"
-const undo = "ctrl+z"
-const redo = "ctrl+shift+z"
+pub const undo = "ctrl+z"
+pub const redo = "ctrl+shift+z"
 
-fn paste_over(tab: BrowserTab, text: Str) {
+pub fn paste_over(tab: BrowserTab, text: Str) {
   tab.press_in("Melody", "ctrl+a")
   tab.paste("Melody", text)
 }
@@ -165,56 +165,5 @@ test "redoing a paste over a line break doesn't empty the field" {
   for key in [undo, undo, undo, redo, redo, redo] {
     tab.press(key)
     expect tab.value("Melody") is "G E G" | "G E G\n"
-  }
-}
-
-table Button | label: Str {
-  scale      | "Scale"
-  meadow     | "Meadow"
-  piano_key  | "Add F4"
-  rest       | "Add a rest"
-  remove     | "Remove last"
-  clear      | "Clear"
-  bring_back | "Bring back G E G"
-}
-
-table Key   | keys: Str {
-  letter    | "d"
-  new_line  | "enter"
-  backspace | "backspace"
-  to_start  | "ctrl+home"
-}
-
-type Step = paste_over | press(Key) | click(Button) | undo | redo
-type Steps = List<Step> where 2 <= it.size <= 6
-
-// The browser undoes typing wherever the focus is, so an undo is pressed wherever that was left.
-fn take_step(tab: BrowserTab, step: Step) {
-  match step {
-    :paste_over => paste_over(tab, "G E G")
-    :press(key) => tab.press_in("Melody", key.keys)
-    :click(button) => if tab.is_visible(button.label) and tab.is_enabled(button.label) {
-      tab.click(button.label)
-    }
-    :undo => tab.press(undo)
-    :redo => tab.press(redo)
-  }
-}
-
-test "after any edits, undo and redo give only a text that the field held, and it's planted" (
-  steps: Steps,
-) {
-  set_time_limit(10m)
-  tab = open_tab("/?arms=")
-  var held = Set.of([tab.value("Melody")])
-  first: List<Step> = [:paste_over]
-  last: List<Step> = [:undo, :undo, :undo, :redo, :redo, :redo]
-  for step in first + steps + last {
-    take_step(tab, step)
-    text = tab.value("Melody")
-    if step is :undo | :redo { expect held.has(text) }
-    _ = held.add(text)
-    tune = melody.parse(text) catch _ { continue }
-    expect melody.parse(planted(tab)) == tune
   }
 }
