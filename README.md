@@ -59,7 +59,7 @@ Everything else is only tested: reading melodies and links, each note's pitch, t
 - The angle goes from 1° to 180° in thousandths of a degree. Wider angles are only mirror images. Setting it by hand stops a drift.
 - The address follows the piece within half a second, even during a drift. A reload keeps even the latest change, and the melody as it was typed, mistakes and all. Those are in the tab's storage, which goes when the tab is closed.
 - While the melody has a mistake in it, the last one that could be read stays planted.
-- Undo and redo in the melody field are for typing. Once a button has changed the melody, they do nothing until there's more typing, and then go back only as far as that button's melody. They never give a text that the field hasn't held. If the browser's own step would, as Chromium's can after a line break at the end, it does nothing, and the browser's other steps may be lost.
+- Undo and redo in the melody field are for typing. Once a button has changed the melody, they do nothing until there's more typing, and then go back only as far as that button's melody. They never give a text that the field hasn't held. If the browser's own step would, as Chromium's can after a line break at the end, it does nothing, and the browser's other steps may be lost. The angle's field is kept from such texts too.
 
 ## The code
 

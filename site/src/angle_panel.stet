@@ -3,6 +3,7 @@ import widgets/toasts
 import ./angles { Landmark }
 import ./garden
 import ./turning
+import ./undoing
 
 pub view AnglePanel() {
   live angle = garden.flower.angle
@@ -15,17 +16,7 @@ pub view AnglePanel() {
     <div class="nudges">
       <Nudge change={-100} label="−0.1"/>
       <Nudge change={-10} label="−0.01"/>
-      <input
-        aria-label="Angle in degrees"
-        inputmode="decimal"
-        autocomplete="off"
-        value="{angles.typed(@angle)}°"
-        on.focus={turning.set_held(true)}
-        on.blur={turning.set_held(false)}
-        on.click={turning.set_drifting(false)}
-        on.beforeinput={turning.set_drifting(false)}
-        on.change={enter_angle(value)}
-      />
+      <AngleField/>
       <Nudge change={10} label="+0.01"/>
       <Nudge change={100} label="+0.1"/>
     </div>
@@ -55,6 +46,39 @@ pub view AnglePanel() {
       "Let it drift"
     </label>
   </section>
+}
+
+view AngleField() {
+  // This is what has been typed, until it's entered.
+  var draft: Text? = none
+  live text = @draft else "{angles.typed(garden.flower.angle)}°"
+
+  // Each new angle spoils the browser's undo steps. A new field would have none, but it would lose
+  // the focus at Enter.
+  var past = undoing.Past()
+
+  fn take_input(input: EventHandle, typed: Text) {
+    @draft = if @past.admit(input, @text, typed) { typed } else { none }
+  }
+
+  <input
+    aria-label="Angle in degrees"
+    inputmode="decimal"
+    autocomplete="off"
+    value={@text}
+    on.focus={turning.set_held(true)}
+    on.blur={
+      @draft = none
+      turning.set_held(false)
+    }
+    on.click={turning.set_drifting(false)}
+    on.beforeinput={turning.set_drifting(false)}
+    on.input={take_input(event.handle, value)}
+    on.change={
+      @draft = none
+      enter_angle(value)
+    }
+  />
 }
 
 view Nudge(change: Int, label: Str) {

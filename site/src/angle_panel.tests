@@ -98,3 +98,15 @@ test "undo doesn't garble an angle that the page has put back" {
   for key in ["ctrl+a", "backspace", "enter", "ctrl+z"] { tab.press_in(field, key) }
   expect tab.value(field) == "137.508°"
 }
+
+test "typing an angle can be undone and redone, and turns nothing until it's entered" {
+  tab = open_tab("/")
+  tab.press_in(field, "ctrl+a")
+  tab.paste(field, "144")
+  tab.press("ctrl+z")
+  expect tab.value(field) == "137.508°"
+  tab.press("ctrl+shift+z")
+  expect tab.value(field) == "144" and tab.count(css(".family")) == 5
+  tab.press("enter")
+  expect tab.value(field) == "144.000°" and tab.texts(css(".family")) == ["5"]
+}
