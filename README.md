@@ -18,15 +18,9 @@ It's written in Stet, whose pages are experimental. It has only been tried in Ch
 
 After a change to how the spirals are measured, also run `stet run slow/every_angle.stet --release`.
 
-## Questions for the owner
-
-- **Should short spirals at the rim count as a family?** A family needs two pairs of neighbors for each arm. At 1% of angles, that leaves out a spacing that has the nearest neighbors of 100 seeds or more, such as 60 at 137.965°, or 59 at 85.4°. Asking for one pair would offer more families, whose arms are neighbors for only a step or two.
-- **Should an arm play only where its spiral is visible?** It plays from the center to the rim. At the golden angle, only 22 of the 392 steps in the family of 8 join neighbors. Playing just those would leave each arm about four notes.
-- **Should players who regroup onto the same arm be spread out?** They now share it, as two of the first four do at 144°.
-
 ## The rules, and what's proved
 
-**The spiral counts come from the seeds' actual neighbors at the current angle.** Counting from 0, seed *n* lies √(*n* + ½) from the center and *n* angles round, so the flower's radius is 20, and evenly packed seeds are about 1.9 apart. Two seeds are neighbors if they're at most 2.6 apart, and no third seed is nearer to both than they are to each other. There's a family of *n* arms if at least 12 pairs of neighbors, and at least 2*n*, were planted *n* apart.
+**The spiral counts come from the seeds' actual neighbors at the current angle.** Counting from 0, seed *n* lies √(*n* + ½) from the center and *n* angles round, so the flower's radius is 20, and evenly packed seeds are about 1.9 apart. Two seeds are neighbors if they're at most 2.6 apart, and no third seed is nearer to both than they are to each other. There's a family of *n* arms if at least 12 pairs of neighbors were planted *n* apart, and those pairs number at least 2*n* or at least 60. So short spirals at the rim count, which is where people count a real sunflower's.
 
 - Proved: the flower's families are always exactly those, as worked out in floating point. The claims give these formulas and numbers themselves, and don't take them from the code.
 - Only tested: that the page shows those counts and draws the seeds in those places. The tests compare both with a plain model, after each way of changing the angle.
@@ -52,12 +46,13 @@ Everything else is only tested: reading melodies and links, each note's pitch, t
 
 ## What the brief left open
 
-- An arm plays all the way to the rim and starts again, even where its seeds are no longer neighbors. The thin gold lines show where they are.
-- When a family goes, its players move to the family with the closest count, each to the arm through the seed that it started from. Two may then share an arm. Turning back restores the choices.
+- An arm plays all the way from the center to the rim and starts again, even where its seeds aren't neighbors. The thin gold lines show where they are.
+- When a family goes, its players move to the family with the closest count, each to the arm through the seed that it started from. Players who land on one arm share it, since where one goes doesn't depend on who else is playing. Turning back restores the choices.
 - The bass sounds a seed's note an octave lower, and the mandolin an octave higher. The angle never changes a player's instrument.
 - A family with more arms has fewer seeds on each, and plays them more slowly. "As it grew" keeps that in exact proportion for families of six or more, and "On the beat" rounds it to half beats.
 - The angle goes from 1° to 180° in thousandths of a degree. Wider angles are only mirror images. Setting it by hand stops a drift.
 - The address follows the piece within half a second, even during a drift. A reload keeps even the latest change, and the melody as it was typed, mistakes and all. Those are in the tab's storage, which goes when the tab is closed.
+- A link holds the arms that were chosen, and the families are measured when it's opened. So an old link follows today's rule, even where that moves a player.
 - While the melody has a mistake in it, the last one that could be read stays planted.
 - Undo and redo in the melody field are for typing. Once a button has changed the melody, they do nothing until there's more typing, and then go back only as far as that button's melody. They never give a text that the field hasn't held. If the browser's own step would, as Chromium's can after a line break at the end, it does nothing, and the browser's other steps may be lost. The angle's field is kept from such texts too.
 

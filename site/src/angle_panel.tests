@@ -11,8 +11,9 @@ test "nudging the angle regroups the spirals, and nudging back restores them" {
   expect tab.texts(css(".family")) == ["8", "13", "21", "34", "55"]
   tab.click("−0.1")
   expect tab.value(field) == "137.408°"
+  for _ in 0..2 { tab.click("−0.01") }
   expect tab.texts(css(".family")) == ["8", "13", "21", "55"]
-  tab.click("+0.01")
+  for _ in 0..3 { tab.click("+0.01") }
   expect tab.value(field) == "137.418°"
   tab.click("+0.1")
   tab.click("−0.01")

@@ -157,8 +157,9 @@ test "an arm keeps its place and its notes while the angle and the other players
   tab.set_frame_rate(4)
   tab.click("Play")
 
-  // The family of 13 lasts through all of these, and the first takes away the bass's 34.
-  for control in ["−0.1", "Remove arm 1 of 8", "Let it drift", "Golden", "Play arm 5 of 21"] {
+  // The family of 13 lasts through all of these, and the second takes away the bass's 34.
+  controls = ["−0.1", "−0.1", "Remove arm 1 of 8", "Let it drift", "Golden", "Play arm 5 of 21"]
+  for control in controls {
     wait(1s)
     tab.click(control)
   }

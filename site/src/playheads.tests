@@ -39,7 +39,7 @@ test "a playhead doesn't stay on an arm that has gone" {
   wait(1s)
   tab.click("Pause")
   expect tab.count(css(".playhead")) == 4
-  tab.click("−0.1")
+  tab.type("Sweep the angle", "137396")
   expect tab.count(css(".playhead")) == 3
   tab.click("Remove arm 1 of 8")
   expect tab.count(css(".playhead")) == 2

@@ -23,7 +23,7 @@ pub fn reckoned_families(degrees: F64) -> List<Int> {
       if are_next_to_each_other(gaps, outer - apart, outer) { pairs += 1 }
     }
 
-    if pairs >= 12 and pairs >= 2 * apart { found.push(apart) }
+    if pairs >= 12 and (pairs >= 2 * apart or pairs >= 60) { found.push(apart) }
   }
 
   found

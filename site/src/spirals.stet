@@ -12,6 +12,9 @@ const reach = 2.6
 const least_pairs = 12
 const least_pairs_per_arm = 2
 
+// Spirals at the rim have many arms and few pairs on each, so this many pairs always make a family.
+const ample_pairs = 60
+
 // The spec functions in this file give the rule as README.md does. They share no constant or helper
 // with the code, so that a slip in one of those can't change the rule too.
 spec fn gap_squared(a: Point, b: Point) -> F64 {
@@ -52,7 +55,8 @@ pub fn count_pairs(points: [Point], apart: Family) -> Int {
 }
 
 pub spec fn is_family(points: [Point], arms: Int) -> Bool {
-  pairs(points, arms) >= 12 and pairs(points, arms) >= 2 * arms
+  count = pairs(points, arms)
+  count >= 12 and (count >= 2 * arms or count >= 60)
 }
 
 // Lists the families, from the fewest arms to the most.
@@ -62,9 +66,8 @@ pub fn families(points: [Point]) -> List<Family> {
 
   var found = List<Family>()
   for arms in 1..seed_count {
-    if count_pairs(points, arms) >= max(least_pairs, least_pairs_per_arm * arms) {
-      found.push(arms)
-    }
+    needed = (least_pairs_per_arm * arms).clamp(least_pairs, ample_pairs)
+    if count_pairs(points, arms) >= needed { found.push(arms) }
   }
 
   found

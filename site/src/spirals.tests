@@ -1,4 +1,4 @@
-import ./angles { Angle }
+import ./angles { Angle, Landmark }
 import ./reckoning { reckoned_families }
 import ./seeds
 
@@ -12,21 +12,49 @@ test "the golden angle gives Fibonacci numbers, and the Lucas angle gives Lucas 
 // The figures in the next three tests were worked out by a separate program.
 test "a small nudge regroups the spirals" {
   expect families_at(137_608) == [8, 13, 21, 34]
-  expect families_at(137_408) == [8, 13, 21, 55]
-  expect families_at(138_000) == [5, 8, 13, 60]
+  expect families_at(137_408) == [8, 13, 21, 34, 55]
+  expect families_at(137_308) == [8, 13, 21, 76]
+  expect families_at(138_000) == [5, 8, 13, 47, 60]
   expect families_at(136_508) == [8, 29]
 }
 
 test "a family that depends on the reach is found only within 2.6" {
-  expect families_at(152_800) == [7, 33, 40]  // A reach of 2.59 would lose 40.
+  expect families_at(155_200) == [7, 51, 58]  // A reach of 2.59 would lose 51.
   expect families_at(136_600) == [8, 29]      // 2.61 would add 21.
-  expect families_at(148_000) == [5, 17]      // 2.9 would add 73.
+  expect families_at(137_300) == [8, 13, 21]  // 2.9 would add 76.
 }
 
 test "the pairs of neighbors are counted" {
   points = seeds.places(angles.golden)
   aparts: List<Family> = [5, 8, 13, 21, 26, 34, 55]
   expect aparts.map(apart => count_pairs(points, apart)) == [8, 22, 60, 163, 0, 298, 158]
+}
+
+test "short spirals at the rim count" {
+  expect families_at(137_965) == [5, 8, 13, 47, 60]
+  expect families_at(85_400) == [4, 17, 21, 38, 59]
+  expect families_at(148_000) == [5, 17, 73]
+  expect families_at(152_800) == [7, 33, 40]
+}
+
+test "60 pairs are always enough, and 59 aren't" {
+  expect count_pairs(seeds.places(137_396), 34) == 59
+  expect families_at(137_396) == [8, 13, 21, 55]
+  expect count_pairs(seeds.places(137_397), 34) == 60
+  expect families_at(137_397) == [8, 13, 21, 34, 55]
+}
+
+test "a smaller family needs two pairs for each arm" {
+  expect count_pairs(seeds.places(137_625), 21) == 47
+  expect families_at(137_625) == [8, 13, 21, 34]
+  expect count_pairs(seeds.places(137_626), 21) == 41
+  expect families_at(137_626) == [8, 13, 34]
+}
+
+test "the other landmarks each have their own families" {
+  expect families_at(Landmark.rare.angle) == [7, 12, 19, 31, 50]
+  expect families_at(Landmark.whirl.angle) == [8, 21]
+  expect families_at(Landmark.spokes.angle) == [5, 13]
 }
 
 test "at any angle, the families are those of a plain model" (angle: Angle) {

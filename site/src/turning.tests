@@ -5,7 +5,7 @@ import ./reckoning { reckoned_families }
 with test_tabs
 
 table Control  | degrees: F64 {
-  button       | 137.408
+  button       | 137.608
   field        | 148.0
   slider       | 152.8
   landmark     | 151.136
@@ -16,7 +16,7 @@ table Control  | degrees: F64 {
 
 fn turn_with(tab: BrowserTab, control: Control) {
   match control {
-    :button => tab.click("−0.1")
+    :button => tab.click("+0.1")
     :field => {
       tab.type("Angle in degrees", "148")
       tab.press("enter")
