@@ -59,6 +59,20 @@ test "a new angle gives a new ensemble, and the old angle brings back the old on
   expect tab.value("Instrument for arm 4 of 13") == "koto"
 }
 
+test "the bass stays in the family of 34 for as long as that has 60 pairs" {
+  tab = open_tab("/")
+  tab.type("Sweep the angle", "137396")
+  expect tab.texts(css(".family")) == ["8", "13", "21", "55"]
+  expect tab.value("Instrument for arm 12 of 21") == "bass"
+  tab.type("Sweep the angle", "137397")
+  expect tab.texts(css(".family")) == ["8", "13", "21", "34", "55"]
+  expect tab.value("Instrument for arm 12 of 34") == "bass"
+}
+
+test "a link's player regroups into a family at the rim, if that's the closest" {
+  expect chosen(open_tab("/?angle=137.965&arms=sky.harp.50.55")) == ["arm 50 of 60"]
+}
+
 test "switching off an arm that two players have come to share removes them both" {
   tab = open_tab("/")
   tab.type("Sweep the angle", "144000")

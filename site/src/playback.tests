@@ -142,6 +142,15 @@ test "an arm of each family plays out to the rim and round again, in either rhyt
   expect_two_laps(:koto, 54, 55)
 }
 
+test "an arm of a family at the rim plays from the center, and starts again" {
+  tab = open_tab("/?angle=137.965&arms=sky.harp.1.60&tempo=200&rhythm={each("steady", "free")}")
+  tab.set_frame_rate(4)
+  tab.click("Scale")
+  tab.click("Play")
+  wait(10s)
+  expect pitches(:harp) == [60, 67, 62, 69, 64, 71, 65, 60, 67]
+}
+
 test "a single coil plays every one of the 400 seeds" {
   set_time_limit(120s)
   tab = open_tab("/?melody={chromatic}&angle=1&arms=sky.harp.1.1&tempo=200&rhythm=free")

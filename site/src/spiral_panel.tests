@@ -29,3 +29,17 @@ test "each family's button has a picture of that family" {
   tab.click("Family of 55")
   expect traced_pairs(tab) == 158 and picture == tab.attribute(css(".neighbors"), "d")
 }
+
+test "a family at the rim is shown, traced, chosen and linked like any other" {
+  tab = open_tab("/?angle=137.965&arms=")
+  tab.click("Scale")
+  expect tab.texts(css(".family")) == ["5", "8", "13", "47", "60"]
+  tab.click("Family of 60")
+  expect traced_pairs(tab) == 88 and tab.count(css(".arms button")) == 60
+  tab.click("Play arm 1 of 60")
+  tab.click("Copy link")
+  friend = open_tab(tab.address(), browser: "friend")
+  expect friend.texts(css(".route")) == ["Seeds 1, 61, 121 … 361"]
+  expect friend.texts(css(".trail .bead")).join(" ") == "C G D A E B F"
+  expect friend.texts(css(".part li")).join(" ") == "C G D A E B F"
+}
