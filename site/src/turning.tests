@@ -74,3 +74,12 @@ test "a drag does the same, whether it's finished or interrupted" {
   if is_finished { tab.finger_up() } else { tab.cancel_touch() }
   expect_flower_at(tab, if is_finished { 137.908 } else { 137.508 })
 }
+
+test "every seed keeps its note where a drift turns back" {
+  tab = open_tab("/?melody=C+D+E&angle=179.995")
+  tab.click("Let it drift")
+  wait(1s)
+  expect tab.value("Angle in degrees") == "179.985°" and tab.value("Melody") == "C D E"
+  notes: List<Text> = ["C4", "D4", "E4"]
+  expect drawn_seeds(tab).map(seed => seed.note) == List.filled_by(400, seed => notes[seed % 3])
+}
