@@ -3,6 +3,7 @@
 import ./angles { Angle }
 import ./garden
 import ./seeds { Seed }
+import ./sunflower { Sunflower }
 
 pub var is_drifting = false
 
@@ -32,11 +33,19 @@ pub fn set_held(is_on: Bool) { @is_held = is_on }
 task drift {
   run while @is_drifting
 
+  // Any new flower comes by way of creep, whose claim covers it.
+  claim never uses Sunflower.new except [creep]
+
   var step = 1
   loop {
     await sleep(50ms)
-    if @is_held { continue }
-    if Angle.of(garden.flower.angle + step) is none { step = -step }
-    garden.set_angle(angles.nudged(garden.flower.angle, step))
+    if not @is_held { creep(edit step) }
   }
+}
+
+fn creep(edit step: Int) {
+  claim every seed: Seed { garden.flower.note(seed) == (old garden.flower).note(seed) }
+
+  if Angle.of(garden.flower.angle + step) is none { step = -step }
+  garden.set_angle(angles.nudged(garden.flower.angle, step))
 }
