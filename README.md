@@ -34,13 +34,13 @@ After a change to how the spirals are measured, also run `stet run slow/every_an
 
 **Changing the angle never changes a seed's note.**
 
-- Proved: `garden.set_angle`, `turning.turn_to` and `turning.nudge` keep every seed's note, and a planted melody repeats from the first seed to the last.
-- Checked by the compiler, for the whole page: the buttons, the field, the slider, the keys, a drag and the drift can turn the flower only through `set_angle`, and can't plant notes. Only the melody's controls and the loading of a link can do that.
-- Where that stops: a new function in garden.stet that assigned a whole flower would need a claim of its own, if a handler or the drift called it directly. That a link is loaded only once, and that the picture shows each seed's note, is only tested.
+- Proved: `garden.set_angle`, `turning.turn_to` and `turning.nudge` keep every seed's note. So does each step of a drift, `turning.creep`, also where it turns back. A planted melody repeats from the first seed to the last.
+- Checked by the compiler, for the whole page: the buttons, the field, the slider, the keys, a drag and the drift can turn the flower only through `set_angle`, and can't plant notes. Only the melody's controls and the loading of a link can do that. The drift can make a flower only in `creep`.
+- Where that stops: a new function in garden.stet that assigned a whole flower would need a claim of its own, if a handler or another task called it directly. So would one that put back a saved flower, if the drift called it outside `creep`. That a link is loaded only once, and that the picture shows each seed's note, is only tested.
 
 It's also proved that players regroup into the closest family, and that the two rhythms space their notes, as described below. So is that a preset or Clear keeps the melody that it replaces, unless that's blank or a preset. Showing and storing those melodies is only tested. The claims about the page's own state rest on Stet's experimental model of pages.
 
-Everything else is only tested: reading melodies and links, each note's pitch, the strings' tuning, and all that the page draws and its controls do.
+Everything else is only tested: reading melodies and links, each note's pitch, the strings' tuning, undo and redo, and all that the page draws and its controls do.
 
 **The sound itself is only tested.** The page tests listen through a fake speaker. test/real_speaker.py listens to the built page's Web Audio output in Chromium. It checks one note live, for its pitch. For the rest it steps the page's clock and renders the audio offline, so that a busy machine can't change the result. There it checks pitches to a tenth of a semitone, times to 2 ms, left and right, stalls, interruptions, and that six players in unison don't clip, in six loud pieces. Nothing checks the timbre, or the timing on a real device.
 
@@ -65,6 +65,6 @@ It's all in site/src, with each file's tests beside it.
 | Rules, with no vars or views | notes, melody, angles, seeds, spirals, arms, sunflower, ensemble, lineup, rhythms, performance, strings, twist, drawing |
 | State | garden, turning, band, progress, playback, lights, pointing, sharing |
 | Sound | speaker (the port), web_audio |
-| Views | app, picture, petals, trails, playheads, transport, keyboard, keys, note_row and the four panels |
+| Views | app, picture, petals, trails, playheads, transport, keyboard, keys, note_row, undoing and the four panels |
 
 The page uses Stet's look, icons, toasts, tooltips and shortcuts. It leaves out extra/zoomable, since the whole flower is always in view, and a drag on it changes the angle.
