@@ -5,6 +5,7 @@ One melody is planted, a note to a seed, across the 400 seeds of a sunflower. Th
 - **Press Play** to hear the first four arms.
 - **Plant a melody** of up to 32 notes. Type it, as in `C D F# Bb3 - G5`, or use the piano keys. A dash is a rest. Octaves go from 2 to 6, and a note without one is in octave 4. If you try a preset or press Clear, your own melody waits under "Your melodies" until the tab is closed.
 - **Choose the spirals.** Pick a family, and then up to six arms in all, by number or by clicking a seed.
+- **Give each player a path:** the whole arm, the stretch of it that the eye sees, or round all the stretches of its family.
 - **Nudge the angle** with the buttons, by dragging a seed round the flower, or by letting it drift.
 - **Copy the link** to keep the piece or send it to a friend.
 
@@ -17,6 +18,20 @@ It's written in Stet, whose pages are experimental. It has only been tried in Ch
     stet release         # writes the site to site/dist
 
 After a change to how the spirals are measured, also run `stet run slow/every_angle.stet --release`.
+
+## The paths
+
+An arm's *stretch* is its longest unbroken run of two or more seeds, each a neighbor of the next, at the present angle. A tie goes to the inner run, and some arms have none.
+
+- **Whole arm** plays from the center to the rim and starts again, even where its seeds aren't neighbors.
+- **Visible stretch** plays the stretch outward, and starts it again. A player who's due and has no stretch is silent, and starts afresh once there is one.
+- **Round the family** plays the stretch of the player's own arm, then that of the next arm clockwise, and so on. Clockwise is the order in which the arms' curves would meet the rim. It skips an arm without a stretch, and loses no time. The player's own arm still gives the title, the button, the link, the regrouping and the timing.
+
+Each note is decided when it's due. If the last seed and the next along its arm are both in that arm's stretch, the next is played. Otherwise the stretch is over. A change of path, regrouping to another arm, or Back to the center starts a player afresh.
+
+On a fresh page the harp and mandolin go round, and the guitar and bass play their stretches, as a newly chosen arm does. A link's player with no path, or an unreadable one, gets Whole arm.
+
+A family's button shows which way its arms wind going outward. They're straight if they turn less than 0.1° from seed to seed.
 
 ## The rules, and what's proved
 
@@ -46,7 +61,12 @@ Everything else is only tested: reading melodies and links, each note's pitch, t
 
 ## What the brief left open
 
-- An arm plays all the way from the center to the rim and starts again, even where its seeds aren't neighbors. The thin gold lines show where they are.
+- The thin gold lines join the neighbors in the chosen family.
+- A note is due, and so is decided, when it's sent to the speaker. That's up to 0.15 seconds before it sounds, so that a busy page doesn't make it late. A change of angle or path in that time doesn't call it back.
+- A player who's regrouped and brought back before their next note starts afresh on the two paths that follow stretches. On Whole arm they keep their place, as they always have.
+- The flower and the card show the present angle's stretch, on the arm that was last heard. If a new angle leaves the last seed outside it, there's no playhead or lit note until the next note. If it leaves that arm no stretch, a player who goes round is shown on the one that they'll play next.
+- A playhead names the note of the last seed that it reached. That's the sounding note, except in a pause, when it waits on its next seed and names that one.
+- On the two paths that follow stretches, a card keeps room for a whole arm's tune, so that no stretch changes its height.
 - When a family goes, its players move to the family with the closest count, each to the arm through the seed that it started from. Players who land on one arm share it, since where one goes doesn't depend on who else is playing. Turning back restores the choices.
 - The bass sounds a seed's note an octave lower, and the mandolin an octave higher. The angle never changes a player's instrument.
 - A family with more arms has fewer seeds on each, and plays them more slowly. "As it grew" keeps that in exact proportion for families of six or more, and "On the beat" rounds it to half beats.
