@@ -16,14 +16,22 @@ pub fn Arm.has(self, seed: Seed) -> Bool { seed % @family == @first }
 // The next seed outward, or none at the rim.
 pub fn Arm.after(self, seed: Seed) -> Seed? { Seed.of(seed + @family) }
 
+// How many steps it is from the arm's first seed to its last.
+pub fn Arm.last_step(self) -> Size { (seed_count - 1 - @first) / @family }
+
+pub fn Arm.seed_at(self, step: Size) -> Seed {
+  require step <= @last_step()
+
+  @first + step * @family
+}
+
 pub fn Arm.seeds(self) -> List<Seed> {
   // An arm runs from the center to the rim, and in a family of 13 its seeds are exactly 13 apart.
   claim result.size > 0 and result[0] == @first
   claim every i in 1..result.size { result[i] - result[i - 1] == @family }
   claim result[result.size - 1] + @family >= seed_count
 
-  count = (seed_count - 1 - @first) / @family + 1
-  List.filled_by(count, step => @first + step * @family)
+  List.filled_by(@last_step() + 1, step => @seed_at(step))
 }
 
 pub fn Arm.title(self) -> Text { "arm {@first + 1} of {@family}" }

@@ -1,5 +1,5 @@
-// A plain model of the spiral counts, written from README.md. It uses none of the page's code, and
-// finds each gap by the law of cosines, without placing a seed.
+// A plain model of the spirals, written from README.md. It uses none of the page's code, and finds
+// each gap by the law of cosines, without placing a seed.
 
 fn gap_between(inner: Int, outer: Int, degrees: F64) -> F64 {
   (a, b) = (F64(inner) + 0.5, F64(outer) + 0.5)
@@ -36,4 +36,26 @@ fn are_next_to_each_other(gaps: [List<F64>], a: Int, b: Int) -> Bool {
   }
 
   true
+}
+
+pub fn are_reckoned_neighbors(a: Int, b: Int, degrees: F64) -> Bool {
+  gap = gap_between(a, b, degrees)
+  if gap > 2.6 { return false }
+  for third in 0..400 {
+    if third == a or third == b { continue }
+    if gap_between(a, third, degrees) < gap and gap_between(b, third, degrees) < gap { return false }
+  }
+
+  true
+}
+
+// This is empty if the arm has no stretch.
+pub fn reckoned_stretch(first: Int, family: Int, degrees: F64) -> List<Int> {
+  var runs: List<List<Int>> = [[first]]
+  for seed in first + family..400 by family {
+    if not are_reckoned_neighbors(seed - family, seed, degrees) { runs.push([]) }
+    runs[runs.size - 1].push(seed)
+  }
+
+  runs.first_where(run => run.size >= 2 and runs.all(other => other.size <= run.size)) else []
 }

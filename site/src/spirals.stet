@@ -24,7 +24,7 @@ spec fn gap_squared(a: Point, b: Point) -> F64 {
 // Two seeds are neighbors if they're at most 2.6 apart, and no third seed is nearer to both of them
 // than they are to each other. So three seeds in a row make two pairs, however tightly they're
 // packed.
-spec fn is_pair(points: [Point], a: Point, b: Point) -> Bool {
+pub spec fn is_pair(points: [Point], a: Point, b: Point) -> Bool {
   gap = gap_squared(a, b)
   gap <= 2.6 * 2.6
     and not any third in points { gap_squared(third, a) < gap and gap_squared(third, b) < gap }
