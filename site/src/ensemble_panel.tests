@@ -32,7 +32,7 @@ test "each chosen arm shows its seeds and its tune" {
 
 test "an arm's button switches it on and off" {
   tab = open_tab("/")
-  tab.click("Family of 13")
+  tab.click("Family of 13, counterclockwise")
   expect tab.count(css(".arms button")) == 13
   expect tab.texts(css(".spacing")) == ["13 arms, each playing seeds 13 apart:"]
   tab.click("Play arm 13 of 13")

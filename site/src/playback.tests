@@ -103,7 +103,7 @@ test "an arm that's removed and chosen again during a pause starts from the cent
   wait(400ms)
   tab.click("Pause")
   expect tab.count(css(".playhead")) == 1
-  tab.click("Family of 8")
+  tab.click("Family of 8, clockwise")
   tab.click("Play arm 1 of 8")
   tab.click("Play arm 1 of 8")
   expect tab.count(css(".playhead")) == 0

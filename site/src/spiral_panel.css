@@ -14,7 +14,13 @@
   font-size: 1.05rem;
 }
 
-.family svg {
+.count {
+  display: flex;
+  align-items: center;
+  gap: 0.2rem;
+}
+
+.family > svg {
   width: min(100%, 3.2rem);
   height: auto;
   border-radius: 50%;

@@ -1,9 +1,11 @@
 // The spiral families that were measured, and their arms.
+import icons { Icon }
 import ./arms { Arm }
 import ./band
 import ./drawing
 import ./garden
 import ./spirals { Family }
+import ./winding
 
 pub view SpiralPanel() {
   <section class="panel" aria-labelledby="spirals-title">
@@ -26,16 +28,26 @@ pub view SpiralPanel() {
 }
 
 view FamilyButton(family: Family) {
+  live way = winding.of(family, garden.flower.angle)
+
   <button
     class="family"
-    aria-label="Family of {family}"
+    aria-label="Family of {family}, {@way.name}"
+    data-tip="Its arms run {@way.name}, going outward."
     aria-pressed={garden.family == family}
     on.click={garden.look_at(family)}
   >
     <svg viewBox="-21 -21 42 42" aria-hidden="true">
       <path d={drawing.neighbor_lines(garden.flower.points, family)}/>
     </svg>
-    "{family}"
+    <span class="count">
+      "{family}"
+      match @way {
+        :clockwise => <Icon name={icons.rotate_cw}/>
+        :counterclockwise => <Icon name={icons.rotate_ccw}/>
+        :straight => <Icon name={icons.arrow_up}/>
+      }
+    </span>
   </button>
 }
 
