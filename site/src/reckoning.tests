@@ -59,3 +59,13 @@ pub fn reckoned_stretch(first: Int, family: Int, degrees: F64) -> List<Int> {
 
   runs.first_where(run => run.size >= 2 and runs.all(other => other.size <= run.size)) else []
 }
+
+// Each arm's first seed, in the order that the arms' curves would meet the rim, going clockwise.
+pub fn reckoned_ring(family: Int, degrees: F64) -> List<Int> {
+  step = (F64(family) * degrees).to_radians()
+  turn = step.sin().atan2(step.cos()).to_degrees()
+  List.filled_by(family, first => first).sorted_by(first => {
+    steps_to_rim = (399.5 - F64(first)) / F64(family)
+    (F64(first) * degrees + steps_to_rim * turn).floor_mod(360.0).ordered_bits()
+  })
+}

@@ -3,6 +3,7 @@ import ./arms { Arm }
 import ./spans { Span }
 import ./spirals
 import ./sunflower { Sunflower }
+import ./winding
 
 // Whether the seed that's this many steps out along an arm is a neighbor of the next.
 spec fn is_joined(flower: Sunflower, arm: Arm, step: Int) -> Bool {
@@ -46,4 +47,27 @@ pub fn of(flower: Sunflower, arm: Arm) -> Span? {
   }
 
   if inner < outer { Span { arm, inner, outer } } else { none }
+}
+
+// The stretch of the next arm clockwise that has one. That's this arm's own, if no other has.
+pub fn clockwise_from(flower: Sunflower, arm: Arm) -> Span? {
+  claim if result is some(next) {
+    next.arm.family == arm.family and of(flower, next.arm) == next
+  }
+
+  // No arm that has a stretch is passed over.
+  claim every other: Arm {
+    if other.family == arm.family and of(flower, other) is not none {
+      result is some(next)
+        and winding.arms_between(arm, next.arm, flower.angle)
+          <= winding.arms_between(arm, other, flower.angle)
+    }
+  }
+
+  var found = List<Span>()
+  for first in 0..arm.family {
+    if of(flower, Arm { family: arm.family, first }) is some(stretch) { found.push(stretch) }
+  }
+
+  found.min_by(stretch => winding.arms_between(arm, stretch.arm, flower.angle))
 }

@@ -1,6 +1,6 @@
 import ./angles { Angle }
 import ./notes { Note }
-import ./reckoning { reckoned_stretch }
+import ./reckoning { reckoned_ring, reckoned_stretch }
 import ./spirals { Family }
 
 // Here seeds and arms are numbered from 1, as on the page.
@@ -37,6 +37,40 @@ test "at any angle, each arm's stretch is that of a plain model" (angle: Angle) 
     for first in 0..family {
       found = of(flower, Arm { family, first })?.seeds() else []
       expect found.map(seed => Int(seed)) == reckoned_stretch(first, family, F64(angle) / 1000.0)
+    }
+  }
+}
+
+fn arms_after(angle: Angle, number: Int, family: Family, count: Int) -> List<Int> {
+  flower = Sunflower([Note.rest], angle)
+  var arm = Arm { family, first: number - 1 }, numbers = List<Int>()
+  for _ in 0..count {
+    arm = clockwise_from(flower, arm)?.arm else break
+    numbers.push(arm.first + 1)
+  }
+
+  numbers
+}
+
+test "arms follow each other clockwise, whichever way they wind" {
+  expect arms_after(angles.golden, 1, 8, 8) == [4, 7, 2, 5, 8, 3, 6, 1]
+  expect arms_after(angles.golden, 4, 13, 13) == [12, 7, 2, 10, 5, 13, 8, 3, 11, 6, 1, 9, 4]
+}
+
+test "there's nowhere to go if no arm has a stretch" {
+  expect arms_after(angles.golden, 1, 26, 1) == []
+}
+
+test "at any angle, the stretches follow each other as they do round a plain model's rim" (
+  angle: Angle,
+) {
+  set_time_limit(120s)
+  (flower, degrees) = (Sunflower([Note.rest], angle), F64(angle) / 1000.0)
+  for family in flower.families {
+    ring = reckoned_ring(family, degrees)
+      .filter(first => not reckoned_stretch(first, family, degrees).is_empty())
+    for at, first in ring {
+      expect clockwise_from(flower, Arm { family, first })?.arm.first == ring[(at + 1) % ring.size]
     }
   }
 }

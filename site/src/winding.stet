@@ -1,5 +1,7 @@
-// Which way a family's arms wind. The picture's y points down, so a positive turn is clockwise.
+// Which way a family's arms wind, and their order round the flower. The picture's y points down, so
+// a positive turn is clockwise.
 import ./angles { Angle, degree }
+import ./arms { Arm }
 import ./spirals { Family }
 
 const full_turn = 360 * degree
@@ -26,4 +28,13 @@ pub fn of(family: Family, angle: Angle) -> Winding {
   } else {
     :counterclockwise
   }
+}
+
+// How many of their family's arms are passed, going clockwise round the rim from one to the other.
+// From an arm to itself, that's all of the others.
+//
+// A family's curves are one shape, evenly spaced. In `family` seeds the planting crosses each of
+// them `laps` times, so each seed is `laps` curves clockwise of the one before.
+pub fn arms_between(from: Arm, to: Arm, angle: Angle) -> Int {
+  ((to.first - from.first) * laps(from.family, angle) - 1).floor_mod(from.family)
 }
