@@ -1,5 +1,6 @@
 // Which arms are chosen, and how the choices regroup when the spirals do.
 import ./arms { Arm }
+import ./paths { Path }
 import ./spirals { Family }
 import ./strings { Instrument }
 
@@ -13,7 +14,8 @@ pub table Seat | color: Literal | instrument: Instrument {
   snow         | "#f2f6ff"      | :harp
 }
 
-pub data Part { key seat: Seat, instrument: Instrument, arm: Arm }
+// A player who goes round the family keeps this arm as their own, wherever they've got to.
+pub data Part { key seat: Seat, instrument: Instrument, arm: Arm, path: Path }
 
 pub spec fn have_own_seats(parts: [Part]) -> Bool {
   every later in 0..parts.size {
@@ -45,13 +47,14 @@ pub fn Ensemble.parts(self, families: [Family]) -> List<Part> {
     if families.has(@choices[i].arm.family) { result[i] == @choices[i] }
   }
 
-  // Each player keeps their seat and instrument. They play in the family with the closest count, on
-  // the arm through the seed that they started from.
+  // Each player keeps their seat, instrument and path. They play in the family with the closest
+  // count, on the arm through the seed that they started from.
   claim every i in 0..result.size {
     (part, choice) = (result[i], @choices[i])
     shift = (part.arm.family - choice.arm.family).abs()
     part.seat == choice.seat
       and part.instrument == choice.instrument
+      and part.path == choice.path
       and part.arm.first == choice.arm.first % part.arm.family
       and every family in families { shift <= (family - choice.arm.family).abs() }
   }
@@ -90,7 +93,7 @@ pub fn Ensemble.add(edit self, arm: Arm) -> Bool {
   claim every choice in old @choices { @choices.has(choice) }
 
   seat = @free_seat() else return false
-  @put(Part { seat, instrument: seat.instrument, arm })
+  @put(Part { seat, instrument: seat.instrument, arm, path: :whole })
   true
 }
 

@@ -18,3 +18,9 @@ test "a part that can't be read is skipped" {
 }
 
 expect written(parse("sky.harp.1.8_sky.koto.2.8")) == "sky.koto.2.8"
+
+test "a part with no path, or one that can't be read, plays its whole arm" {
+  ending = each("", ".", ".rou", ".7", ".round.round", ".whole")
+  chosen = parse("sky.harp.1.8{ending}_mint.bass.4.13.round_rose.koto.2.21.stretch")
+  expect chosen.choices.map(part => part.path) == [:whole, :round, :stretch]
+}

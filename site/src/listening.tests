@@ -17,3 +17,15 @@ pub fn heard(instrument: Instrument) -> List<Sound> {
 }
 
 pub fn pitches(instrument: Instrument) -> List<Int> { heard(instrument).map(sound => sound.pitch) }
+
+// These 31 notes rise by semitones from pitch 48, so a pitch tells which seed was played.
+pub const chromatic =
+  "C3 Db3 D3 Eb3 E3 F3 Gb3 G3 Ab3 A3 Bb3 B3 C Db D Eb E F Gb G Ab A Bb B C5 Db5 D5 Eb5 E5 F5 Gb5"
+
+// Expects that an instrument played these seeds of the chromatic melody, after this many notes. The
+// seeds are numbered from 1, as on the page.
+pub fn expect_seeds(instrument: Instrument, numbers: [Int], after: Int = 0) {
+  played = pitches(instrument)
+  expect played.size >= after + numbers.size
+  expect played[after..after + numbers.size] == numbers.map(number => 48 + (number - 1) % 31)
+}

@@ -2,6 +2,7 @@
 import ./arms { Arm }
 import ./ensemble { Part, Seat }
 import ./notes { Note }
+import ./paths { Path }
 import ./rhythms { Rhythm }
 import ./seeds { Seed, seed_count }
 import ./sunflower { Sunflower }
@@ -11,9 +12,15 @@ pub data Pluck { part: Part, seed: Seed, note: Note }
 // How many seeds out along its arm the pluck is.
 pub fn Pluck.step(self) -> Int { @seed / @part.arm.family }
 
-// This is the seed that a player last plucked.
-type Playhead { arm: Arm, seed: Seed }
-  claim @arm.has(@seed)
+// This is the seed that a player last plucked, and the arm and path that were theirs then.
+type Playhead { arm: Arm, path: Path, seed: Seed }
+  claim @path is :round or @arm.has(@seed)
+
+// Whether a player keeps their place now that they have this part. On the whole arm it waits for
+// them, in case they're regrouped back again before their next note.
+fn Playhead.is_kept_by(self, part: Part) -> Bool {
+  @path == part.path and (@arm == part.arm or @path is :whole)
+}
 
 pub type Performance { tick: Int = 0, playheads: Map<Seat, Playhead> = Map() }
 
@@ -23,49 +30,61 @@ pub fn Performance.new() -> Performance {
   Performance {}
 }
 
-// The seed that a part last played, or none if it's new to its arm.
-pub spec fn Performance.last_seed(self, part: Part) -> Seed? {
+// The seed that a part last played, or none if it's to start afresh.
+pub fn Performance.last_seed(self, part: Part) -> Seed? {
   last = try @playheads.get(part.seat)
-  if last.arm == part.arm { last.seed } else { none }
+  if last.arm == part.arm and last.path == part.path { last.seed } else { none }
 }
 
-// A playhead moves outward by exactly its family's count. It goes to the center only from the rim,
-// or when it's new to the arm.
-pub spec fn Performance.next_seed(self, part: Part) -> Int {
+// On the whole arm, a playhead moves outward by exactly its family's count. It goes to the center
+// only from the rim, or when it's new to the arm.
+pub spec fn Performance.next_seed(self, flower: Sunflower, part: Part) -> Int? {
+  if part.path is not :whole {
+    return part.path.next_seed(flower, part.arm, @last_seed(part))
+  }
+
   match @last_seed(part) {
     some(last) if last + part.arm.family < seed_count => last + part.arm.family
     else => part.arm.first
   }
 }
 
-// Whoever next takes an empty seat starts from the center, even on the same arm.
+// Whoever next takes an empty seat starts afresh, even on the same arm. So does a player who
+// changes paths, even if they change back before their next note.
 pub fn Performance.forget_all_but(edit self, parts: [Part]) {
   claim every seat: Seat {
-    is_taken = any part in parts { part.seat == seat }
-    @playheads.get(seat) == if is_taken { (old @playheads).get(seat) } else { none }
+    before = (old @playheads).get(seat)
+    is_kept = before is some(last)
+      and any part in parts { part.seat == seat and last.is_kept_by(part) }
+    @playheads.get(seat) == if is_kept { before } else { none }
   }
 
   claim @tick == old @tick
 
-  @playheads.retain((seat, _) => parts.any(part => part.seat == seat))
+  @playheads.retain((seat, last) => parts.any(part => part.seat == seat and last.is_kept_by(part)))
 }
 
-// Moves one part's playhead on to its next seed.
-fn Performance.step(edit self, part: Part) -> Seed {
-  claim result == (old self).next_seed(part)
-  claim part.arm.has(result)
-  claim @playheads.get(part.seat) is some(now) and now.arm == part.arm and now.seed == result
+// Moves one part's playhead on to its next seed. If there's none, the part loses its place.
+fn Performance.step(edit self, flower: Sunflower, part: Part) -> Seed? {
+  claim result == (old self).next_seed(flower, part)
+  claim if result is some(seed) { part.path is :round or part.arm.has(seed) }
+  claim @last_seed(part) == result
   claim every seat: Seat {
     seat == part.seat or @playheads.get(seat) == (old @playheads).get(seat)
   }
 
-  seed = match @playheads.get(part.seat) {
-    some(last) if last.arm == part.arm => part.arm.after(last.seed) else part.arm.first
-    else => part.arm.first
+  next = part.path.next_seed(flower, part.arm, @last_seed(part))
+  match next {
+    some(seed) => @playheads[part.seat] = Playhead { arm: part.arm, path: part.path, seed }
+    none => _ = @playheads.swap_remove(part.seat)
   }
 
-  @playheads[part.seat] = Playhead { arm: part.arm, seed }
-  seed
+  next
+}
+
+// A part plucks whenever it's due, unless its path gives it nothing to play.
+spec fn has_pluck(flower: Sunflower, part: Part, rhythm: Rhythm, tick: Int) -> Bool {
+  rhythm.is_due(part.arm, tick) and part.path.span(flower, part.arm) is not none
 }
 
 // Plays one tick, and returns what's plucked on it.
@@ -77,26 +96,34 @@ pub fn Performance.advance(
 ) -> List<Pluck> {
   proved require ensemble.have_own_seats(parts)
 
-  // Nothing sounds but the note that's planted in a seed of a chosen arm.
+  // Nothing sounds but the note that's planted in a seed, and only going round leaves a chosen arm.
   claim every pluck in result {
     parts.has(pluck.part)
-      and pluck.part.arm.has(pluck.seed)
+      and (pluck.part.path is :round or pluck.part.arm.has(pluck.seed))
       and pluck.note == flower.note(pluck.seed)
   }
 
-  claim result.size == parts.count(part => rhythm.is_due(part.arm, old @tick))
-  claim result.map(pluck => pluck.part) == parts.filter(part => rhythm.is_due(part.arm, old @tick))
+  claim result.size == parts.count(part => has_pluck(flower, part, rhythm, old @tick))
+  claim result.map(pluck => pluck.part)
+    == parts.filter(part => has_pluck(flower, part, rhythm, old @tick))
   claim @tick == old @tick + 1
 
   // Each pluck is of its part's next seed, and the pluck after it will go on from there.
   claim every pluck in result {
-    pluck.seed == (old self).next_seed(pluck.part) and @last_seed(pluck.part) == pluck.seed
+    pluck.seed == (old self).next_seed(flower, pluck.part) and @last_seed(pluck.part) == pluck.seed
   }
 
-  // No playhead moves without a pluck, so no seed is passed over in silence.
+  // A player who's due and has nothing to play will start afresh.
+  claim every part in parts {
+    if rhythm.is_due(part.arm, old @tick) and part.path.span(flower, part.arm) is none {
+      @last_seed(part) is none
+    }
+  }
+
+  // No other playhead moves without a pluck, so no seed is passed over in silence.
   claim every seat: Seat {
-    has_played = any pluck in result { pluck.part.seat == seat }
-    has_played or @playheads.get(seat) == (old @playheads).get(seat)
+    is_due = any part in parts { part.seat == seat and rhythm.is_due(part.arm, old @tick) }
+    is_due or @playheads.get(seat) == (old @playheads).get(seat)
   }
 
   tick = @tick
@@ -104,7 +131,8 @@ pub fn Performance.advance(
   for at, part in parts {
     invariant every pluck in plucks { parts[..at].has(pluck.part) }
     invariant every pluck in plucks {
-      pluck.seed == (old self).next_seed(pluck.part) and @last_seed(pluck.part) == pluck.seed
+      pluck.seed == (old self).next_seed(flower, pluck.part)
+        and @last_seed(pluck.part) == pluck.seed
     }
 
     invariant every later in at..parts.size {
@@ -112,7 +140,7 @@ pub fn Performance.advance(
     }
 
     if not rhythm.is_due(part.arm, tick) { continue }
-    seed = @step(part)
+    seed = @step(flower, part) else continue
     plucks.push(Pluck { part, seed, note: flower.note(seed) })
   }
 

@@ -2,25 +2,33 @@ import ./angles
 import ./melody
 
 const scale = Sunflower(melody.parse("C D E F G A B"), angles.golden)
-const harp = Part { seat: :sky, instrument: :harp, arm: Arm { family: 13, first: 2 } }
-const bass = Part { seat: :mint, instrument: :bass, arm: Arm { family: 34, first: 0 } }
+const harp = Part { seat: :sky, instrument: :harp, arm: Arm { family: 13, first: 2 }, path: :whole }
+
+const bass = Part {
+  seat: :mint,
+  instrument: :bass,
+  arm: Arm { family: 34, first: 0 },
+  path: :whole,
+}
 
 fn play(
   edit performance: Performance,
   parts: [Part],
   ticks: Int,
   rhythm: Rhythm = :free,
+  flower: Sunflower = scale,
 ) -> List<Seed> {
   var plucks = List<Pluck>()
-  for _ in 0..ticks { plucks.append(performance.advance(scale, parts, rhythm)) }
+  for _ in 0..ticks { plucks.append(performance.advance(flower, parts, rhythm)) }
   plucks.map(pluck => pluck.seed)
 }
 
-test "any arm plays from the center to the rim, and then again" (part: Part, rhythm: Rhythm) {
+test "any whole arm plays from the center to the rim, and then again" (part: Part, rhythm: Rhythm) {
   var performance = Performance()
   route = part.arm.seeds()
   ticks = 2 * route.size * rhythm.stride(part.arm)
-  expect play(edit performance, [part], ticks, rhythm: rhythm) == route + route
+  expect play(edit performance, [Part { ..part, path: :whole }], ticks, rhythm: rhythm)
+    == route + route
 }
 
 test "a player who changes arms starts from the center, and the others carry on" {
@@ -56,4 +64,34 @@ test "a change of rhythm neither skips a seed nor repeats one" {
   expect play(edit performance, [harp], 16) == [2, 15]
   expect play(edit performance, [harp], 17, rhythm: :steady) == [28, 41]
   expect play(edit performance, [harp], 13) == [54]
+}
+
+test "a change of path starts a player afresh, even if it's changed back, and the others carry on" {
+  var performance = Performance()
+  expect play(edit performance, [harp, bass], 40) == [0, 2, 15, 28, 34]
+  in_sight = Part { ..harp, path: :stretch }
+  expect play(edit performance, [in_sight, bass], 30) == [15, 28, 41, 68]
+  performance.forget_all_but([harp, bass])
+  expect play(edit performance, [in_sight, bass], 33) == [15, 28, 102]
+}
+
+test "regrouping and coming back between two notes keeps a player's place only on the whole arm" {
+  (path, next) = each((Path.whole, 28), (Path.stretch, 15), (Path.round, 15))
+  part = Part { ..harp, path }
+  var performance = Performance()
+  _ = play(edit performance, [part], 26)
+  performance.forget_all_but([Part { ..part, arm: Arm { family: 11, first: 2 } }])
+  expect play(edit performance, [part], 13) == [next]
+}
+
+test "a player who's due and has no stretch is silent, and starts afresh once there is one" {
+  part = Part { ..harp, arm: Arm { family: 76, first: 21 }, path: :stretch }
+  (joined, parted) = (Sunflower(scale.melody, 137_318), Sunflower(scale.melody, 137_308))
+  var performance = Performance()
+  expect play(edit performance, [part], 22, flower: joined) == [249]
+
+  // The next note is due on the 76th tick from here.
+  (ticks, next) = each((75, 325), (76, 249))
+  expect play(edit performance, [part], ticks, flower: parted) == []
+  expect play(edit performance, [part], 76, flower: joined) == [next]
 }

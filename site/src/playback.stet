@@ -52,10 +52,10 @@ pub action audition(note: Note) {
   }
 }
 
-task forget_empty_seats {
+task forget_lost_places {
   restart on band.parts
 
-  progress.forget_empty_seats()
+  progress.forget_lost_places()
   lights.forget_all_but(band.parts)
 }
 
@@ -95,7 +95,7 @@ fn play_tick(at: F64) {
   // What's sent is the next seed along a spiral of the flower that's shown, with that seed's note.
   claim before send(pluck, _) {
     (old garden.flower).families.has(pluck.part.arm.family)
-      and pluck.seed == (old progress.so_far).next_seed(pluck.part)
+      and pluck.seed == (old progress.so_far).next_seed(old garden.flower, pluck.part)
       and pluck.note == (old garden.flower).note(pluck.seed)
   }
 

@@ -1,5 +1,5 @@
 import test_tabs { css, open_tab, wait }
-import ./listening { FakeSpeaker, heard, pitches }
+import ./listening { FakeSpeaker, chromatic, expect_seeds, heard, pitches }
 import ./strings { Instrument }
 
 with test_tabs, Speaker = FakeSpeaker {}
@@ -112,10 +112,6 @@ test "an arm that's removed and chosen again during a pause starts from the cent
   expect pitches(:harp) == [60, 64, 60]
 }
 
-// These 31 notes rise by semitones from pitch 48, so a pitch tells which seed was played.
-const chromatic =
-  "C3 Db3 D3 Eb3 E3 F3 Gb3 G3 Ab3 A3 Bb3 B3 C Db D Eb E F Gb G Ab A Bb B C5 Db5 D5 Eb5 E5 F5 Gb5"
-
 // Expects that an instrument has played its whole arm twice, evenly, and has begun it again.
 fn expect_two_laps(instrument: Instrument, first: Int, family: Int) {
   var lap = List<Int>()
@@ -175,4 +171,27 @@ test "an arm keeps its place and its notes while the angle and the other players
 
   wait(11s)
   expect_two_laps(:mandolin, 3, 13)
+}
+
+test "going round skips an arm that has no stretch, and loses no time" {
+  players = "sky.harp.22.76.round_mint.mandolin.1.76.round"
+  tab = open_tab("/?melody={chromatic}&angle=137.308&arms={players}&tempo=200")
+  tab.set_frame_rate(4)
+  tab.click("Play")
+  wait(6s)
+  expect_seeds(:harp, [271, 347, 292])
+  expect_seeds(:mandolin, [305, 381, 271, 347])
+  expect are_spaced(heard(:harp), 1.5) and are_spaced(heard(:mandolin), 1.5)
+}
+
+test "no path changes when notes are due, in either rhythm" {
+  players = "sky.harp.12.13_mint.mandolin.12.13.stretch_rose.guitar.12.13.round"
+  tab = open_tab("/?melody={chromatic}&arms={players}&tempo=200&rhythm={each("steady", "free")}")
+  tab.set_frame_rate(4)
+  tab.click("Play")
+  wait(6s)
+  times = heard(:harp).map(sound => sound.at)
+  expect times.size >= 20
+  expect heard(:mandolin).map(sound => sound.at) == times
+  expect heard(:guitar).map(sound => sound.at) == times
 }

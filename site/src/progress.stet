@@ -11,18 +11,23 @@ pub var so_far = Performance()
 pub fn rewind() { @so_far = Performance() }
 
 pub fn advance(rhythm: Rhythm) -> List<Pluck> {
-  // A tick leaves each playhead on the seed that it plucked, or else where it was.
+  // A tick leaves each playhead on the seed that it plucked, or else where it was, unless its
+  // player has nothing to play.
   claim every pluck in result { @so_far.last_seed(pluck.part) == pluck.seed }
   claim every part: Part {
     has_played = any pluck in result { pluck.part.seat == part.seat }
-    has_played or @so_far.last_seed(part) == (old @so_far).last_seed(part)
+    is_stranded = any other in band.chosen.parts(garden.flower.families) {
+      other.seat == part.seat and other.path.span(garden.flower, other.arm) is none
+    }
+
+    has_played or is_stranded or @so_far.last_seed(part) == (old @so_far).last_seed(part)
   }
 
   @so_far.advance(garden.flower, present_parts(), rhythm)
 }
 
-pub fn forget_empty_seats() {
-  // Everyone who's still playing keeps their place.
+pub fn forget_lost_places() {
+  // Everyone who's still on the same arm and path keeps their place.
   claim every part in band.chosen.parts(garden.flower.families) {
     @so_far.last_seed(part) == (old @so_far).last_seed(part)
   }

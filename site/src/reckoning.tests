@@ -43,7 +43,9 @@ pub fn are_reckoned_neighbors(a: Int, b: Int, degrees: F64) -> Bool {
   if gap > 2.6 { return false }
   for third in 0..400 {
     if third == a or third == b { continue }
-    if gap_between(a, third, degrees) < gap and gap_between(b, third, degrees) < gap { return false }
+    if gap_between(a, third, degrees) < gap and gap_between(b, third, degrees) < gap {
+      return false
+    }
   }
 
   true
