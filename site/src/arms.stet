@@ -36,13 +36,6 @@ pub fn Arm.seeds(self) -> List<Seed> {
 
 pub fn Arm.title(self) -> Text { "arm {@first + 1} of {@family}" }
 
-// The arm's seeds as people count them, such as "3, 16, 29 … 393".
-pub fn Arm.route(self) -> Text {
-  numbers = @seeds().map(seed => "{seed + 1}")
-  if numbers.size <= 4 { return numbers.join(", ") }
-  "{numbers[..3].join(", ")} … {numbers[numbers.size - 1]}"
-}
-
 // No seed is left out of a family, or shared by two of its arms.
 pub proof fn each_seed_is_on_one_arm(seed: Seed, arm: Arm) {
   claim arm.has(seed) == (arm == Arm.through(seed, arm.family))

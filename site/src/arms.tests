@@ -2,8 +2,6 @@ expect Arm.through(28, 13) == Arm { family: 13, first: 2 }
 expect Arm.through(28, 13).title() == "arm 3 of 13"
 expect Arm { family: 89, first: 43 }.seeds() == [43, 132, 221, 310, 399]
 expect Arm { family: 89, first: 44 }.seeds() == [44, 133, 222, 311]
-expect Arm.through(28, 13).route() == "3, 16, 29 … 393"
-expect Arm { family: 89, first: 44 }.route() == "45, 134, 223, 312"
 
 test "a family's arms share out all the seeds" (family: Family) {
   var all = List<Seed>()

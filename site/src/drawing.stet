@@ -3,6 +3,7 @@ import ./angles { Angle }
 import ./arms { Arm }
 import ./notes { Note }
 import ./seeds { Point, Seed }
+import ./spans { Span }
 import ./spirals { Family }
 import ./sunflower { Sunflower }
 
@@ -72,9 +73,12 @@ pub fn along(arm: Arm, angle: Angle, steps: F64) -> Point {
 
 const lines_per_step = 4
 
-// An SVG path along an arm, from its first seed to its last.
-pub fn curve(arm: Arm, angle: Angle) -> Text {
-  lines = (arm.seeds().size - 1) * lines_per_step
-  corners = List.filled_by(lines + 1, i => along(arm, angle, F64(i) / F64(lines_per_step)))
+// An SVG path along a span, from its first seed to its last.
+pub fn curve(span: Span, angle: Angle) -> Text {
+  lines = (span.outer - span.inner) * lines_per_step
+  corners = List.filled_by(lines + 1, i => {
+    along(span.arm, angle, F64(span.inner) + F64(i) / F64(lines_per_step))
+  })
+
   "M{corners.map(coordinates).join("L")}"
 }

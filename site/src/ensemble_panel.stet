@@ -5,6 +5,7 @@ import ./ensemble { Part }
 import ./garden
 import ./lights
 import ./note_row { NoteRow }
+import ./spans { Span }
 import ./strings { Instrument }
 
 pub view EnsemblePanel() {
@@ -18,15 +19,21 @@ pub view EnsemblePanel() {
 }
 
 view PartCard(part: Part) {
-  live tune = garden.flower.tune_along(part.arm)
-  live sounding = lights.playhead(part).map(flash => flash.pluck.step() % @tune.size)
+  live span = lights.span(part)
   live length = garden.flower.melody.size
 
   <article class="part" style.--seat={part.seat.color} aria-label={part.arm.title()}>
     <header>
       <div>
         <h3>{part.arm.title()}</h3>
-        <p class="hint route">"Seeds {part.arm.route()}"</p>
+        if @span is some(span) {
+          if part.path is :round {
+            <p class="hint present">"Now on arm {span.arm.first + 1}"</p>
+          }
+          <p class="hint route">"Seeds {span.route()}"</p>
+        } else {
+          <p class="hint route">"No stretch at this angle"</p>
+        }
       </div>
       <select
         aria-label="Instrument for {part.arm.title()}"
@@ -45,11 +52,23 @@ view PartCard(part: Part) {
         <Icon name={icons.x}/>
       </button>
     </header>
-    <NoteRow label="Its tune" tune={@tune} sounding={@sounding}/>
+    if @span is some(span) {
+      <Tune part={part} span={span}/>
+    } else {
+      <p class="hint silence">"It's silent, since none of its seeds is a neighbor of the next."</p>
+    }
     if @length > 1 and part.arm.family % @length == 0 {
       <p class="hint drone">
         "The melody's {@length} notes go evenly into {part.arm.family}, so every seed here is the same."
       </p>
     }
   </article>
+}
+
+view Tune(part: Part, span: Span) {
+  live tune = garden.flower.tune_along(span)
+  live sounding =
+    lights.playhead(part, span).map(flash => span.place_of(flash.pluck.seed) % @tune.size)
+
+  <NoteRow label="Its tune" tune={@tune} sounding={@sounding}/>
 }

@@ -1,7 +1,10 @@
 // What's being heard at this moment. Notes are sent to the speaker early, so each one is held
 // back here until it's due.
+import ./arms { Arm }
 import ./ensemble { Part, Seat }
+import ./garden
 import ./performance { Pluck }
+import ./spans { Span }
 import ./speaker
 
 // `at` is when the pluck sounds, and `seconds` is how long it is until that player's next one.
@@ -25,15 +28,28 @@ pub fn clear() {
   @latest.clear()
 }
 
-pub fn forget_all_but(parts: [Part]) {
-  @latest.retain((seat, _) => parts.any(part => part.seat == seat))
-  @waiting.retain(flash => parts.any(part => part.seat == flash.pluck.part.seat))
+pub fn forget_all_but(seats: [Seat]) {
+  @latest.retain((seat, _) => seats.has(seat))
+  @waiting.retain(flash => seats.has(flash.pluck.part.seat))
 }
 
-// What a part last played, unless it has moved to another arm since.
-pub fn playhead(part: Part) -> Flash? {
+// What a part last played, unless it has moved to another arm or path since.
+fn last_heard(part: Part) -> Flash? {
   flash = try @latest.get(part.seat)
-  if flash.pluck.part.arm == part.arm { flash } else { none }
+  played = flash.pluck.part
+  if played.arm == part.arm and played.path == part.path { flash } else { none }
+}
+
+// The whole arm or the stretch that a part is on, as it is at the present angle.
+pub fn span(part: Part) -> Span? {
+  seed = last_heard(part)?.pluck.seed else part.arm.first
+  part.path.span(garden.flower, Arm.through(seed, part.arm.family))
+}
+
+// What a part last played, unless a new angle has left that seed out of the span that it's on.
+pub fn playhead(part: Part, present: Span) -> Flash? {
+  flash = try last_heard(part)
+  if present.has(flash.pluck.seed) { flash } else { none }
 }
 
 fn catch_up() {

@@ -36,6 +36,8 @@ pub fn Performance.last_seed(self, part: Part) -> Seed? {
   if last.arm == part.arm and last.path == part.path { last.seed } else { none }
 }
 
+pub fn Performance.seats_with_places(self) -> List<Seat> { @playheads.keys() }
+
 // On the whole arm, a playhead moves outward by exactly its family's count. It goes to the center
 // only from the rim, or when it's new to the arm.
 pub spec fn Performance.next_seed(self, flower: Sunflower, part: Part) -> Int? {

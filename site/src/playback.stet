@@ -56,7 +56,13 @@ task forget_lost_places {
   restart on band.parts
 
   progress.forget_lost_places()
-  lights.forget_all_but(band.parts)
+}
+
+// However a player came to start afresh, their last note is no longer where they are.
+task forget_lost_lights {
+  restart on progress.seats_with_places
+
+  lights.forget_all_but(progress.seats_with_places)
 }
 
 task keep_time {

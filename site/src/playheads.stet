@@ -3,13 +3,16 @@ import ./band
 import ./drawing
 import ./garden
 import ./lights { Flash }
+import ./spans { Span }
 
 pub view Playheads() {
   for flash in lights.glowing key "{flash.pluck.part.seat.name} {flash.at}" {
     <Glow flash={flash}/>
   }
   for part in band.parts {
-    if lights.playhead(part) is some(flash) { <Playhead flash={flash}/> }
+    if lights.span(part) is some(span) and lights.playhead(part, span) is some(flash) {
+      <Playhead flash={flash} span={span}/>
+    }
   }
 }
 
@@ -28,17 +31,16 @@ view Glow(flash: Flash) {
   </g>
 }
 
-// A playhead glides along its arm, and reaches each seed as that's plucked.
-view Playhead(flash: Flash) {
-  live arm = flash.pluck.part.arm
-  live is_at_rim = @arm.after(flash.pluck.seed) is none
-  live glide = if @is_at_rim { 0.0 } else { min(1.0, (lights.now - flash.at) / flash.seconds) }
-  live point = drawing.along(@arm, garden.flower.angle, F64(flash.pluck.step()) + @glide)
+// A playhead glides along its span, and reaches each seed as that's plucked. It rests on the last.
+view Playhead(flash: Flash, span: Span) {
+  live is_at_end = span.after(flash.pluck.seed) is none
+  live glide = if @is_at_end { 0.0 } else { min(1.0, (lights.now - flash.at) / flash.seconds) }
+  live point = drawing.along(span.arm, garden.flower.angle, F64(flash.pluck.step()) + @glide)
 
   <g
     class="playhead"
     style.--seat={flash.pluck.part.seat.color}
-    data-arm={@arm.title()}
+    data-arm={flash.pluck.part.arm.title()}
     transform="translate({@point.x.round_to(2)} {@point.y.round_to(2)})"
   >
     <circle class="halo" r="1.3"/>

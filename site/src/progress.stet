@@ -7,6 +7,7 @@ import ./performance { Performance, Pluck }
 import ./rhythms { Rhythm }
 
 pub var so_far = Performance()
+pub live seats_with_places = @so_far.seats_with_places()
 
 pub fn rewind() { @so_far = Performance() }
 

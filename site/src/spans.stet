@@ -14,6 +14,9 @@ pub fn Span.has(self, seed: Seed) -> Bool {
   @arm.has(seed) and @inner <= seed / @arm.family <= @outer
 }
 
+// How many of the span's seeds come before this one.
+pub fn Span.place_of(self, seed: Seed) -> Int { seed / @arm.family - @inner }
+
 // The next seed outward, if that and this one are both in the span.
 pub fn Span.after(self, seed: Seed) -> Seed? {
   next = try @arm.after(seed)
@@ -21,3 +24,10 @@ pub fn Span.after(self, seed: Seed) -> Seed? {
 }
 
 pub fn Span.seeds(self) -> List<Seed> { @arm.seeds()[@inner..=@outer] }
+
+// The span's seeds as people count them, such as "3, 16, 29 … 393".
+pub fn Span.route(self) -> Text {
+  numbers = @seeds().map(seed => "{seed + 1}")
+  if numbers.size <= 4 { return numbers.join(", ") }
+  "{numbers[..3].join(", ")} … {numbers[numbers.size - 1]}"
+}

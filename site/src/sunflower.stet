@@ -1,9 +1,9 @@
 // A melody that's planted at an angle.
 import ./angles { Angle }
-import ./arms { Arm }
 import ./melody { Melody }
 import ./notes { Note }
 import ./seeds { Point, Seed, seed_count }
+import ./spans { Span }
 import ./spirals { Family }
 
 const pointing_reach = 1.6
@@ -50,11 +50,10 @@ pub fn Sunflower.plant(edit self, take tune: Melody) {
   @melody = tune
 }
 
-// The notes along an arm, up to the rim or to where the arm is back at the same place in the
-// melody.
-pub fn Sunflower.tune_along(self, arm: Arm) -> List<Note> {
-  var tune = arm.seeds().map(seed => @note(seed))
-  tune.truncate(min(tune.size, @melody.size / @melody.size.gcd(arm.family)))
+// The notes along a span, up to its end or to where it's back at the same place in the melody.
+pub fn Sunflower.tune_along(self, span: Span) -> List<Note> {
+  var tune = span.seeds().map(seed => @note(seed))
+  tune.truncate(min(tune.size, @melody.size / @melody.size.gcd(span.arm.family)))
   tune
 }
 

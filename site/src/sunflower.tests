@@ -1,7 +1,9 @@
+import ./arms { Arm }
+
 fn planted(text: Str) -> Sunflower { Sunflower(melody.parse(text), angles.golden) }
 
 fn tune(text: Str, family: Family, first: Seed) -> Text {
-  melody.typed(planted(text).tune_along(Arm { family, first }))
+  melody.typed(planted(text).tune_along(Span.whole(Arm { family, first })))
 }
 
 test "every thirteenth note of a rising scale is a falling one, and every eighth still rises" {

@@ -3,33 +3,37 @@ import ./arms { Arm }
 import ./band
 import ./drawing
 import ./garden
+import ./lights
 import ./pointing
 import ./seeds { Seed }
+import ./spans { Span }
 
 // The curves all come first, so that none is drawn across another arm's notes.
 pub view Trails() {
   for part in band.parts {
+    span = lights.span(part) else continue
     <path
       class="curve"
       style.--seat={part.seat.color}
-      d={drawing.curve(part.arm, garden.flower.angle)}
+      d={drawing.curve(span, garden.flower.angle)}
     />
   }
   for part in band.parts {
+    span = lights.span(part) else continue
     <g class="trail" style.--seat={part.seat.color} data-arm={part.arm.title()}>
-      <Beads arm={part.arm}/>
+      <Beads span={span}/>
     </g>
   }
   if pointing.arm is some(arm) {
     <g class="preview">
-      <path class="curve" d={drawing.curve(arm, garden.flower.angle)}/>
-      <Beads arm={arm}/>
+      <path class="curve" d={drawing.curve(Span.whole(arm), garden.flower.angle)}/>
+      <Beads span={Span.whole(arm)}/>
     </g>
   }
 }
 
-view Beads(arm: Arm) {
-  for seed in arm.seeds() { <Bead seed={seed}/> }
+view Beads(span: Span) {
+  for seed in span.seeds() { <Bead seed={seed}/> }
 }
 
 view Bead(seed: Seed) {

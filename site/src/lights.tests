@@ -1,0 +1,99 @@
+import test_tabs { BrowserTab, css, open_tab, wait }
+import ./listening { FakeSpeaker, chromatic, expect_seeds, pitches }
+import ./looking { drawn_seeds }
+import ./speaker { Speaker }
+
+with test_tabs, Speaker = FakeSpeaker {}
+
+// Here seeds are numbered from 1, as on the page.
+fn spot_of(tab: BrowserTab, number: Int) -> Text {
+  point = drawn_seeds(tab)[number - 1].point
+  "{point.x} {point.y}"
+}
+
+// Expects that the only player's card, beads and curve all show the same seeds.
+fn expect_shown(tab: BrowserTab, route: Str, tune: Str, first: Int, last: Int) {
+  expect tab.texts(css(".route")) == ["Seeds {route}"]
+  expect tab.texts(css(".part li")).join(" ") == tune
+  expect tab.texts(css(".bead")).join(" ") == tune.replace("3", "")
+  curve = tab.attribute(css(".curve"), "d") else ""
+  expect curve.starts_with("M{spot_of(tab, first)}L") and curve.ends_with("L{spot_of(tab, last)}")
+}
+
+fn is_playhead_on(tab: BrowserTab, number: Int) -> Bool {
+  tab.attribute(css(".playhead"), "transform") == "translate({spot_of(tab, number)})"
+}
+
+test "going round, the card and the flower move on when the next stretch is heard" {
+  tab = open_tab("/?arms=sky.harp.1.8.round&tempo=60")
+  expect_shown(tab, "9, 17, 25", "– A D", 9, 25)
+  tab.click("Play")
+
+  // The fourth note has been sent by now, and is heard after 1.56 seconds.
+  wait(1.5s)
+  expect pitches(:harp) == [69, 62, 64]
+  expect_shown(tab, "9, 17, 25", "– A D", 9, 25)
+  expect tab.is_visible("Now on arm 1") and tab.texts(css(".sounding")) == ["D"]
+  expect is_playhead_on(tab, 25)
+  wait(100ms)
+  expect_shown(tab, "4, 12, 20, 28", "E A3 – A", 4, 28)
+  expect tab.is_visible("Now on arm 4") and tab.texts(css(".sounding")) == ["E"]
+  tab.click("Back to the center")
+  expect_shown(tab, "9, 17, 25", "– A D", 9, 25)
+}
+
+test "a long stretch's tune is shown once, and lit each time round" {
+  tab = open_tab("/?melody=C+D+E+F+G&arms=sky.harp.2.21.stretch&tempo=90")
+  tab.click("Play")
+  wait(500ms)
+  expect tab.texts(css(".part li")) == ["F", "G", "C", "D", "E"]
+  for note in ["F", "G", "C", "D", "E", "F", "G", "C", "F"] {
+    expect tab.texts(css(".sounding")) == [note]
+    wait(1s)
+  }
+}
+
+test "a playhead keeps within its stretch as the angle moves that" {
+  tab = open_tab("/?arms=sky.harp.2.21.stretch&angle=137.408&tempo=180")
+  tab.click("Play")
+  wait(3.7s)
+  tab.click("Pause")
+  wait(1s)
+
+  // Its last seed was 191, which ends the stretch at Golden, and isn't in it at 137.625°.
+  expect is_playhead_on(tab, 212)
+  tab.click("Golden")
+  expect is_playhead_on(tab, 191)
+  tab.type("Sweep the angle", "137625")
+  expect tab.is_visible("Remove arm 2 of 21") and tab.count(css(".trail")) == 1
+  expect tab.count(css(".playhead")) == 0 and tab.count(css(".sounding")) == 0
+}
+
+const why_silent = "It's silent, since none of its seeds is a neighbor of the next."
+
+test "a player with no stretch is silent and says why, until a nudge gives them one" {
+  tab = open_tab("/?melody={chromatic}&angle=137.308&arms=sky.harp.22.76.stretch&tempo=200")
+  tab.set_frame_rate(4)
+  tab.click("Play")
+  wait(3s)
+  expect pitches(:harp) == [] and tab.is_visible(why_silent)
+  expect tab.count(css(".playhead, .curve, .bead, .sounding")) == 0
+  tab.click("+0.01")
+  wait(4s)
+  expect_seeds(:harp, [250, 326, 250])
+  expect tab.count(css(".playhead")) == 1 and not tab.is_visible(why_silent)
+
+  // Once they've been due without a stretch, their old playhead doesn't come back with it.
+  tab.click("−0.01")
+  wait(1s)
+  tab.click("+0.01")
+  expect tab.count(css(".playhead, .sounding")) == 0
+  wait(1.5s)
+  expect_seeds(:harp, [250], after: 3)
+}
+
+test "going round from an arm with no stretch, a player is shown where they'll begin" {
+  tab = open_tab("/?angle=137.308&arms=sky.harp.22.76.round")
+  expect tab.texts(css(".part h3")) == ["arm 22 of 76"] and tab.is_visible("Now on arm 43")
+  expect_shown(tab, "271, 347", "G A", 271, 347)
+}
