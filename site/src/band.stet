@@ -3,6 +3,7 @@ import widgets/toasts
 import ./arms { Arm }
 import ./ensemble { Ensemble, Seat }
 import ./garden
+import ./paths { Path }
 import ./strings { Instrument }
 
 pub var chosen = first_ensemble()
@@ -33,3 +34,5 @@ pub fn seat_all(take players: Ensemble) { @chosen = players }
 pub fn remove(seat: Seat) { @chosen.remove(seat) }
 
 pub fn hand(seat: Seat, instrument: Instrument) { @chosen.hand(seat, instrument) }
+
+pub fn set_path(seat: Seat, path: Path) { @chosen.set_path(seat, path) }

@@ -109,3 +109,14 @@ pub fn Ensemble.hand(edit self, seat: Seat, instrument: Instrument) {
   at = @choices.find_where(choice => choice.seat == seat) else return
   @choices[at].instrument = instrument
 }
+
+pub fn Ensemble.set_path(edit self, seat: Seat, path: Path) {
+  // That player's path is all that changes.
+  claim @choices.size == (old @choices).size
+  claim every i, choice in old @choices {
+    @choices[i] == if choice.seat == seat { Part { ..choice, path } } else { choice }
+  }
+
+  at = @choices.find_where(choice => choice.seat == seat) else return
+  @choices[at].path = path
+}

@@ -4,18 +4,43 @@ section {
 
 .part {
   display: grid;
+  grid-template-columns: minmax(0, 1fr);
   gap: 0.25rem;
-  padding: 0.45rem 0.4rem 0.5rem 0.7rem;
+  padding: 0.4rem 0.4rem 0.45rem 0.7rem;
   border: 1px solid color-mix(in srgb, var(--seat) 28%, transparent);
   border-radius: 0.6rem;
   background: color-mix(in srgb, var(--seat) 5%, #0d120e);
 }
 
 header {
-  display: grid;
-  grid-template-columns: 1fr auto auto;
+  display: flex;
+  flex-wrap: wrap;
   align-items: center;
   gap: 0.2rem;
+}
+
+/* Its words change as a player goes round, so they have no say in the layout. */
+.about {
+  flex: 1 0 9.2rem;
+  min-width: 0;
+  line-height: 1.3;
+  white-space: nowrap;
+}
+
+.about .hint {
+  font-size: 0.75rem;
+}
+
+.controls {
+  display: grid;
+  grid-template-columns: minmax(0, 1fr) auto;
+  gap: 2px;
+  width: 9.2rem;
+}
+
+.controls button {
+  height: auto;
+  min-height: 0;
 }
 
 h3 {
@@ -28,8 +53,18 @@ h3::first-letter {
 }
 
 select {
-  width: 6.2rem;
-  min-height: 1.9rem;
+  width: 100%;
+  min-height: 1.55rem;
   padding-block: 0;
   font-size: 0.8rem;
+}
+
+.path {
+  grid-column: 1 / -1;
+}
+
+@media (pointer: coarse) {
+  select {
+    min-height: 2.3rem;
+  }
 }

@@ -5,6 +5,7 @@ import ./ensemble { Part }
 import ./garden
 import ./lights
 import ./note_row { NoteRow }
+import ./paths { Path }
 import ./spans { Span }
 import ./strings { Instrument }
 
@@ -24,7 +25,7 @@ view PartCard(part: Part) {
 
   <article class="part" style.--seat={part.seat.color} aria-label={part.arm.title()}>
     <header>
-      <div>
+      <div class="about">
         <h3>{part.arm.title()}</h3>
         if @span is some(span) {
           if part.path is :round {
@@ -35,22 +36,7 @@ view PartCard(part: Part) {
           <p class="hint route">"No stretch at this angle"</p>
         }
       </div>
-      <select
-        aria-label="Instrument for {part.arm.title()}"
-        value={part.instrument}
-        on.change={band.hand(part.seat, value)}
-      >
-        for instrument in Instrument.all {
-          <option value={instrument.name}>{instrument.title}</option>
-        }
-      </select>
-      <button
-        class="ghost icon small"
-        aria-label="Remove {part.arm.title()}"
-        on.click={band.remove(part.seat)}
-      >
-        <Icon name={icons.x}/>
-      </button>
+      <Controls part={part}/>
     </header>
     if @span is some(span) {
       <Tune part={part} span={span}/>
@@ -63,6 +49,37 @@ view PartCard(part: Part) {
       </p>
     }
   </article>
+}
+
+view Controls(part: Part) {
+  <div class="controls">
+    <select
+      aria-label="Instrument for {part.arm.title()}"
+      value={part.instrument}
+      on.change={band.hand(part.seat, value)}
+    >
+      for instrument in Instrument.all {
+        <option value={instrument.name}>{instrument.title}</option>
+      }
+    </select>
+    <button
+      class="ghost icon small"
+      aria-label="Remove {part.arm.title()}"
+      on.click={band.remove(part.seat)}
+    >
+      <Icon name={icons.x}/>
+    </button>
+    <select
+      class="path"
+      aria-label="Path for {part.arm.title()}"
+      value={part.path}
+      on.change={band.set_path(part.seat, value)}
+    >
+      for path in Path.all {
+        <option value={path.name}>{path.title}</option>
+      }
+    </select>
+  </div>
 }
 
 view Tune(part: Part, span: Span) {

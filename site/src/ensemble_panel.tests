@@ -1,4 +1,5 @@
 import test_tabs { BrowserTab, css, open_tab }
+import ./looking { drawn_seeds }
 import ./melody { Melody }
 
 with test_tabs
@@ -99,4 +100,15 @@ test "any tune that's copied out as it's shown has its seeds' notes" (planted: M
   for seed in 0..400 by 13 {
     expect copied[seed / 13 % copied.size] == planted[seed % planted.size]
   }
+}
+
+test "a player's path goes with them as they regroup, and changes no seed's note" {
+  tab = open_tab("/?arms=sky.harp.1.8")
+  before = drawn_seeds(tab)
+  tab.type("Path for arm 1 of 8", "Round the family")
+  tab.click("Lucas")
+  expect tab.value("Path for arm 1 of 7") == "round"
+  tab.type("Path for arm 1 of 7", "Visible stretch")
+  tab.click("Golden")
+  expect tab.value("Path for arm 1 of 8") == "stretch" and drawn_seeds(tab) == before
 }

@@ -195,3 +195,36 @@ test "no path changes when notes are due, in either rhythm" {
   expect heard(:mandolin).map(sound => sound.at) == times
   expect heard(:guitar).map(sound => sound.at) == times
 }
+
+test "an old link plays whole arms, and changing one player's path leaves the other's place" {
+  tab = open_tab("/?arms=sky.harp.1.8_mint.mandolin.4.13&melody={chromatic}&tempo=150")
+  tab.set_frame_rate(4)
+  tab.click("Play")
+  wait(10.5s)
+  expect_seeds(:harp, List.filled_by(50, step => 1 + 8 * step) + [1, 9])
+  played = pitches(:harp).size
+  tab.type("Path for arm 1 of 8", "Visible stretch")
+  expect tab.count(css(".playhead")) == 1
+  wait(1.5s)
+  expect_seeds(:harp, [9, 17, 25, 9], after: played)
+  expect_seeds(:mandolin, List.filled_by(31, step => 4 + 13 * step))
+  expect are_spaced(heard(:harp), 0.2) and are_spaced(heard(:mandolin), 0.4)
+}
+
+test "a path that's changed and changed back during a pause starts afresh" {
+  tab = open_tab("/?arms=sky.harp.1.8&melody={chromatic}")
+  (path, other, numbers) = each(
+    ("Whole arm", "Visible stretch", [1, 9, 17, 25, 1]),
+    ("Visible stretch", "Round the family", [9, 17, 25, 9, 9]),
+    ("Round the family", "Whole arm", [9, 17, 25, 4, 9]),
+  )
+  tab.type("Path for arm 1 of 8", path)
+  tab.click("Play")
+  wait(1s)
+  tab.click("Pause")
+  for choice in [other, path] { tab.type("Path for arm 1 of 8", choice) }
+  expect tab.count(css(".playhead, .sounding")) == 0
+  tab.click("Play")
+  wait(500ms)
+  expect_seeds(:harp, numbers)
+}

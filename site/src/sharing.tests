@@ -127,3 +127,18 @@ test "whatever has been made, a reload shows the same page" (steps: Steps)
   tab.reload()
   expect all_but_address(tab) == before
 }
+
+fn paths_in(tab: BrowserTab) -> List<Text> {
+  [tab.value("Path for arm 1 of 8"), tab.value("Path for arm 4 of 13")]
+}
+
+test "a reload and a copied link both keep each player's path" {
+  tab = open_tab("/?arms=sky.harp.1.8_mint.mandolin.4.13")
+  expect paths_in(tab) == ["whole", "whole"]
+  (title, name) = each(("Visible stretch", "stretch"), ("Round the family", "round"))
+  tab.type("Path for arm 1 of 8", title)
+  tab.reload()
+  expect paths_in(tab) == [name, "whole"]
+  tab.click("Copy link")
+  expect paths_in(open_tab(tab.address(), browser: "friend")) == [name, "whole"]
+}
