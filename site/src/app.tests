@@ -1,4 +1,6 @@
 import test_tabs { css, open_tab, wait }
+import ./listening { FakeSpeaker, chromatic }
+import ./speaker { Speaker }
 
 with test_tabs
 
@@ -31,4 +33,29 @@ test "the page survives random use" {
   tab = open_tab("/")
   tab.set_frame_rate(4)
   tab.run_random_steps(40)
+}
+
+test "the cards stay put as players go round, and as stretches grow, shrink and go"
+    with Speaker = FakeSpeaker {} {
+  set_time_limit(120s)
+
+  // The first stretch here comes and goes. The second grows from one row of notes to two.
+  (angle, arm, there, back) =
+    each(("137.308", "22.76", "+0.01", "−0.01"), ("137.508", "2.21", "−0.1", "+0.1"))
+  players = "sky.harp.{arm}.stretch_mint.koto.{arm}.round_lime.harp.1.8.round"
+  tab = open_tab("/?melody={chromatic}&angle={angle}&arms={players}&tempo=200")
+  tab.resize(each(320, 390, 1280), 800)
+  tab.set_frame_rate(4)
+  tab.click("Play")
+  tab.focus(there)
+  pieces = css(".part, .part select")
+  before = tab.bounding_boxes(pieces)
+  for nudge in [there, back] {
+    routes = tab.texts(css(".route"))
+    tab.click(nudge)
+    wait(3s)
+    for i, route in tab.texts(css(".route")) { expect route != routes[i] }
+    expect tab.bounding_boxes(pieces) == before
+    expect not tab.overflows_horizontally(css("html, .part, .about"))
+  }
 }

@@ -21,7 +21,7 @@ header {
 
 /* Its words change as a player goes round, so they have no say in the layout. */
 .about {
-  flex: 1 0 9.2rem;
+  flex: 100 0 10.2rem;
   min-width: 0;
   line-height: 1.3;
   white-space: nowrap;
@@ -33,9 +33,10 @@ header {
 
 .controls {
   display: grid;
+  flex: 1 0 8.6rem;
   grid-template-columns: minmax(0, 1fr) auto;
   gap: 2px;
-  width: 9.2rem;
+  min-width: 0;
 }
 
 .controls button {
@@ -54,9 +55,10 @@ h3::first-letter {
 
 select {
   width: 100%;
-  min-height: 1.55rem;
+  min-height: 1.625rem;
   padding-block: 0;
-  font-size: 0.8rem;
+  padding-inline-start: 0.45rem;
+  font-size: 0.75rem;
 }
 
 .path {
@@ -67,4 +69,17 @@ select {
   select {
     min-height: 2.3rem;
   }
+}
+
+/* The reason for a silence lies over the room that's kept for a tune. */
+.tune {
+  display: grid;
+}
+
+.tune > div, .silence {
+  grid-area: 1 / 1;
+}
+
+.silence {
+  line-height: 1.2;
 }

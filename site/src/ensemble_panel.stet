@@ -1,5 +1,6 @@
 // The chosen arms, and the tune that each one finds.
 import icons { Icon }
+import ./arms { Arm }
 import ./band
 import ./ensemble { Part }
 import ./garden
@@ -38,11 +39,7 @@ view PartCard(part: Part) {
       </div>
       <Controls part={part}/>
     </header>
-    if @span is some(span) {
-      <Tune part={part} span={span}/>
-    } else {
-      <p class="hint silence">"It's silent, since none of its seeds is a neighbor of the next."</p>
-    }
+    <Tune part={part} span={@span}/>
     if @length > 1 and part.arm.family % @length == 0 {
       <p class="hint drone">
         "The melody's {@length} notes go evenly into {part.arm.family}, so every seed here is the same."
@@ -82,10 +79,28 @@ view Controls(part: Part) {
   </div>
 }
 
-view Tune(part: Part, span: Span) {
-  live tune = garden.flower.tune_along(span)
-  live sounding =
-    lights.playhead(part, span).map(flash => span.place_of(flash.pluck.seed) % @tune.size)
+view Tune(part: Part, span: Span?) {
+  live tune = span.map(present => garden.flower.tune_along(present)) else []
+  live sounding = if span is some(present) and lights.playhead(part, present) is some(flash) {
+    some(present.place_of(flash.pluck.seed) % @tune.size)
+  } else {
+    none
+  }
 
-  <NoteRow label="Its tune" tune={@tune} sounding={@sounding}/>
+  // No stretch has a longer tune than all of the family's first arm.
+  live longest = garden.flower.tune_along(Span.whole(Arm { ..part.arm, first: 0 })).size
+
+  <div class="tune">
+    <div>
+      <NoteRow
+        label="Its tune"
+        tune={@tune}
+        sounding={@sounding}
+        room={if part.path is :whole { 0 } else { @longest }}
+      />
+    </div>
+    if span is none {
+      <p class="hint silence">"It's silent, since none of its seeds is a neighbor of the next."</p>
+    }
+  </div>
 }

@@ -23,6 +23,17 @@ li {
   translate: 0 calc(var(--shade) * -0.6rem);
 }
 
+.even li {
+  width: 1.35rem;
+  padding: 0;
+  justify-content: center;
+  white-space: nowrap;
+}
+
+.spare {
+  visibility: hidden;
+}
+
 .deep {
   color: #fff8e8;
 }

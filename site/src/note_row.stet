@@ -3,8 +3,9 @@ import ./drawing
 import ./garden
 import ./notes { Note }
 
-pub view NoteRow(label: Str, tune: [Note], sounding: Int? = none) {
-  <ol class="notes" aria-label={label}>
+// A row that's given `room` is the same size for any tune of up to that many notes.
+pub view NoteRow(label: Str, tune: [Note], sounding: Int? = none, room: Int = 0) {
+  <ol class="notes" class.even={room > 0} aria-label={label}>
     for i, note in tune key i {
       shade = drawing.shade(note, garden.flower.melody)
       <li
@@ -18,5 +19,6 @@ pub view NoteRow(label: Str, tune: [Note], sounding: Int? = none) {
         {note.short_title()}
       </li>
     }
+    for _ in tune.size..room { <li class="spare"></li> }
   </ol>
 }
