@@ -1,4 +1,5 @@
 .picture {
+  container-type: inline-size;
   position: relative;
   width: min(100%, 100dvh - 9.5rem);
   min-width: min(100%, 20rem);

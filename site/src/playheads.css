@@ -6,20 +6,33 @@
 }
 
 .core {
-  fill: #fff;
-}
-
-.halo {
-  fill: none;
-  stroke: var(--seat);
-  stroke-opacity: 0.6;
-  stroke-width: 0.5;
-}
-
-.ring {
   fill: none;
   stroke: #fff;
-  stroke-width: 0.24;
+  stroke-width: 0.3;
+}
+
+.name {
+  scale: 0.125;
+}
+
+.name rect {
+  fill: var(--seat);
+  stroke: #fff;
+  stroke-width: 2;
+}
+
+.name text {
+  fill: #14110c;
+  font-size: 12px;
+  font-weight: 700;
+  text-anchor: middle;
+}
+
+/* A small flower needs a larger name. */
+@container (max-width: 30rem) {
+  .name {
+    scale: 0.165;
+  }
 }
 
 @media (prefers-reduced-motion: reduce) {

@@ -33,9 +33,16 @@ view Glow(flash: Flash) {
 
 // A playhead glides along its span, and reaches each seed as that's plucked. It rests on the last.
 view Playhead(flash: Flash, span: Span) {
-  live is_at_end = span.after(flash.pluck.seed) is none
-  live glide = if @is_at_end { 0.0 } else { min(1.0, (lights.now - flash.at) / flash.seconds) }
+  live next = span.after(flash.pluck.seed)
+  live glide = if @next is none { 0.0 } else { min(1.0, (lights.now - flash.at) / flash.seconds) }
   live point = drawing.along(span.arm, garden.flower.angle, F64(flash.pluck.step()) + @glide)
+
+  // In a pause it comes to rest over its next seed, which mustn't seem to have another's note.
+  live note = if @next is some(seed) and lights.now >= flash.at + flash.seconds {
+    garden.flower.note(seed)
+  } else {
+    garden.flower.note(flash.pluck.seed)
+  }
 
   <g
     class="playhead"
@@ -43,7 +50,16 @@ view Playhead(flash: Flash, span: Span) {
     data-arm={flash.pluck.part.arm.title()}
     transform="translate({@point.x.round_to(2)} {@point.y.round_to(2)})"
   >
-    <circle class="halo" r="1.3"/>
-    <circle class="ring" r="1.05"/>
+    <NameTag name={@note.short_title()}/>
+  </g>
+}
+
+// This has one size, however small the seeds are. Like a bead, it's drawn large and scaled down.
+view NameTag(name: Str) {
+  live half_width = max(10, 3 + 4 * name.char_count())
+
+  <g class="name">
+    <rect x={-@half_width} y="-10" width={2 * @half_width} height="20" rx="10"/>
+    <text y="4.3">{name}</text>
   </g>
 }

@@ -58,3 +58,41 @@ test "a playhead rests on its arm's last seed, and then starts again from the ce
   wait(1s)
   expect tab.texts(css(".sounding:first-child")) == ["A"]
 }
+
+test "on every path, the playhead names the note that's heard" {
+  (path, names) = each(
+    ("whole", ["A3", "–", "A", "D", "C"]),
+    ("stretch", ["–", "A", "D", "–", "A"]),
+    ("round", ["–", "A", "D", "E", "A3"]),
+  )
+  tab = open_tab("/?arms=sky.harp.1.8.{path}&tempo=60")
+  tab.click("Play")
+  for name in names {
+    wait(500ms)  // By now the next note has been sent, but not heard.
+    expect tab.texts(css(".playhead")) == [name]
+  }
+}
+
+test "in a pause, a playhead names the seed that it waits on, even if that's replanted" {
+  tab = open_tab("/?arms=sky.harp.2.21.stretch")
+  tab.click("Play")
+  wait(100ms)
+  tab.click("Pause")
+  expect tab.texts(css(".playhead")) == ["C"]
+  wait(2s)
+  expect tab.texts(css(".playhead")) == ["D"]
+  tab.click("Twinkle")
+  expect tab.texts(css(".playhead")) == ["A"]
+}
+
+test "a playhead's name is large enough to read at Spokes, even on a phone" {
+  tab = open_tab("/?melody=G%233&angle=138.462&arms=sky.harp.1.13")
+  tab.resize(each(360, 1280), 800)
+  tab.click("Play")
+  wait(200ms)
+  name = tab.bounding_box(css(".playhead text"))
+  expect name.height >= 13.0 and name.width < tab.bounding_box(css(".playhead rect")).width
+
+  // What comes later is drawn on top.
+  expect tab.count(css(".glow ~ .playhead")) == 1 and tab.count(css(".playhead ~ .glow")) == 0
+}
