@@ -13,6 +13,13 @@ test "the page fits a phone, a tablet and a laptop, with Play on the first scree
   expect play.y + play.height <= F64(height)
 }
 
+test "the first four cards fit a window of 1280 by 800" {
+  tab = open_tab("/")
+  tab.resize(1280, 800)
+  cards = tab.bounding_boxes(css(".part"))
+  expect cards.size == 4 and cards.all(card => card.y + card.height <= 800.0)
+}
+
 test "the piano keys stay put while the melody grows" {
   tab = open_tab("/")
   before = tab.bounding_box("Add C4")

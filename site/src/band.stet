@@ -11,8 +11,8 @@ pub live parts = @chosen.parts(garden.flower.families)
 
 fn first_ensemble() -> Ensemble {
   var quartet = Ensemble()
-  _ = quartet.add(Arm { family: 8, first: 0 })
-  _ = quartet.add(Arm { family: 13, first: 3 })
+  _ = quartet.add(Arm { family: 8, first: 0 }, path: :round)
+  _ = quartet.add(Arm { family: 13, first: 3 }, path: :round)
   _ = quartet.add(Arm { family: 21, first: 1 })
   _ = quartet.add(Arm { family: 34, first: 11 })
   quartet

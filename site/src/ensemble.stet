@@ -81,9 +81,9 @@ pub fn Ensemble.put(edit self, part: Part) {
 }
 
 // Returns false if every seat is taken.
-pub fn Ensemble.add(edit self, arm: Arm) -> Bool {
+pub fn Ensemble.add(edit self, arm: Arm, path: Path = :stretch) -> Bool {
   claim if result {
-    any choice in @choices { choice.arm == arm }
+    any choice in @choices { choice.arm == arm and choice.path == path }
   }
 
   claim result or every seat: Seat {
@@ -93,7 +93,7 @@ pub fn Ensemble.add(edit self, arm: Arm) -> Bool {
   claim every choice in old @choices { @choices.has(choice) }
 
   seat = @free_seat() else return false
-  @put(Part { seat, instrument: seat.instrument, arm, path: :whole })
+  @put(Part { seat, instrument: seat.instrument, arm, path })
   true
 }
 

@@ -1,4 +1,5 @@
 import test_tabs { BrowserTab, css, open_tab }
+import ./listening { whole_arms }
 import ./looking { drawn_seeds }
 import ./melody { Melody }
 
@@ -15,7 +16,7 @@ fn tune_of(tab: BrowserTab, arm: Str) -> Text {
 }
 
 test "each chosen arm shows its seeds and its tune" {
-  tab = open_tab("/")
+  tab = open_tab("/?arms={whole_arms}")
   tab.click("Scale")
   expect chosen(tab) == quartet
   expect tab.texts(css(".route")) == [
@@ -89,7 +90,7 @@ test "with no arms left, the page says how to choose one" {
 }
 
 test "a tune's octaves can be read without a mouse" {
-  tab = open_tab("/")
+  tab = open_tab("/?arms={whole_arms}")
   expect tune_of(tab, "arm 1 of 8") == "A3 – A D C E G C D G E"
 }
 
@@ -111,4 +112,14 @@ test "a player's path goes with them as they regroup, and changes no seed's note
   tab.type("Path for arm 1 of 7", "Visible stretch")
   tab.click("Golden")
   expect tab.value("Path for arm 1 of 8") == "stretch" and drawn_seeds(tab) == before
+}
+
+test "two of a fresh page's players go round, and the others and a new one play their stretches" {
+  tab = open_tab("/")
+  tab.click("Play arm 5 of 21")
+  expect chosen(tab).map(arm => tab.value("Path for {arm}"))
+    == ["round", "round", "stretch", "stretch", "stretch"]
+  expect tab.texts(css(".route"))[2..4] == ["Seeds 44, 65, 86 … 191", "Seeds 80, 114, 148 … 386"]
+  expect tab.texts(css(".present")) == ["Now on arm 1", "Now on arm 4"]
+  expect tune_of(tab, "arm 2 of 21") == "C D – E G A G E"
 }

@@ -18,6 +18,9 @@ pub fn heard(instrument: Instrument) -> List<Sound> {
 
 pub fn pitches(instrument: Instrument) -> List<Int> { heard(instrument).map(sound => sound.pitch) }
 
+// The first four players, as an old link has them, each on their whole arm.
+pub const whole_arms = "sky.harp.1.8_mint.mandolin.4.13_rose.guitar.2.21_violet.bass.12.34"
+
 // These 31 notes rise by semitones from pitch 48, so a pitch tells which seed was played.
 pub const chromatic =
   "C3 Db3 D3 Eb3 E3 F3 Gb3 G3 Ab3 A3 Bb3 B3 C Db D Eb E F Gb G Ab A Bb B C5 Db5 D5 Eb5 E5 F5 Gb5"

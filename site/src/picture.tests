@@ -1,4 +1,5 @@
 import test_tabs { css, open_tab }
+import ./listening { whole_arms }
 import ./looking { drawn_seeds }
 import ./seeds { Point }
 
@@ -25,7 +26,7 @@ test "seeds are colored by their pitch, and rests are set apart" {
 }
 
 test "a chosen arm is drawn on its own seeds, with their notes" {
-  tab = open_tab("/")
+  tab = open_tab("/?arms={whole_arms}")
   tab.click("Scale")
   beads = ".trail[data-arm='arm 12 of 34'] .bead"
   expect tab.texts(css(beads)).join(" ") == "G F E D C B A G F E D C"

@@ -1,5 +1,6 @@
 import test_tabs { css, open_tab, wait }
-import ./listening { FakeSpeaker, chromatic, expect_seeds, heard, pitches }
+import ./listening { FakeSpeaker, chromatic, expect_seeds, heard, pitches, whole_arms }
+import ./paths { Path }
 import ./strings { Instrument }
 
 with test_tabs, Speaker = FakeSpeaker {}
@@ -13,7 +14,7 @@ fn are_spaced(sounds: [Sound], seconds: F64) -> Bool {
 }
 
 test "each arm sounds its own tune, on its own instrument" {
-  tab = open_tab("/")
+  tab = open_tab("/?arms={whole_arms}")
   tab.click("Scale")
   tab.type("Instrument for arm 12 of 34", "Koto")
   tab.click("Play")
@@ -40,7 +41,7 @@ test "notes keep to the tempo, in either rhythm" {
 }
 
 test "a rest is silent, and takes its time" {
-  tab = open_tab("/")
+  tab = open_tab("/?arms={whole_arms}")
   tab.type("Melody", "C D -")
   tab.type("Tempo", "150")
   tab.click("Play")
@@ -49,7 +50,7 @@ test "a rest is silent, and takes its time" {
 }
 
 test "pausing keeps the place, and going back to the center doesn't" {
-  tab = open_tab("/")
+  tab = open_tab("/?arms={whole_arms}")
   tab.click("Scale")
   tab.click("Play")
   wait(600ms)
@@ -64,7 +65,7 @@ test "pausing keeps the place, and going back to the center doesn't" {
 }
 
 test "a new angle or a new melody is heard without stopping" {
-  tab = open_tab("/")
+  tab = open_tab("/?arms={whole_arms}")
   tab.click("Scale")
   tab.click("Play")
   wait(600ms)
@@ -78,7 +79,7 @@ test "a new angle or a new melody is heard without stopping" {
 }
 
 test "the music goes on in a hidden tab" {
-  tab = open_tab("/")
+  tab = open_tab("/?arms={whole_arms}")
   tab.click("Scale")
   tab.click("Play")
   tab.hide()
@@ -97,8 +98,9 @@ test "the page says so if it can't make sound" with Speaker = FakeSpeaker { is_w
   expect tab.is_visible("This browser won't make sound, so the playheads will run silently.")
 }
 
-test "an arm that's removed and chosen again during a pause starts from the center" {
-  tab = open_tab("/?melody=C+D+E&arms=sky.harp.1.8")
+test "an arm that's removed and chosen again during a pause starts afresh" {
+  (path, tune) = each((Path.whole, [60, 64, 60]), (Path.stretch, [64, 62, 64]))
+  tab = open_tab("/?melody=C+D+E&arms=sky.harp.1.8.{path.name}")
   tab.click("Play")
   wait(400ms)
   tab.click("Pause")
@@ -106,10 +108,11 @@ test "an arm that's removed and chosen again during a pause starts from the cent
   tab.click("Family of 8, clockwise")
   tab.click("Play arm 1 of 8")
   tab.click("Play arm 1 of 8")
+  tab.type("Path for arm 1 of 8", path.title)
   expect tab.count(css(".playhead")) == 0
   tab.click("Play")
   wait(200ms)
-  expect pitches(:harp) == [60, 64, 60]
+  expect pitches(:harp) == tune
 }
 
 // Expects that an instrument has played its whole arm twice, evenly, and has begun it again.
@@ -158,7 +161,7 @@ test "a single coil plays every one of the 400 seeds" {
 
 test "an arm keeps its place and its notes while the angle and the other players change" {
   set_time_limit(120s)
-  tab = open_tab("/?melody={chromatic}&tempo=200&rhythm=free")
+  tab = open_tab("/?melody={chromatic}&arms={whole_arms}&tempo=200&rhythm=free")
   tab.set_frame_rate(4)
   tab.click("Play")
 
@@ -227,4 +230,56 @@ test "a path that's changed and changed back during a pause starts afresh" {
   tab.click("Play")
   wait(500ms)
   expect_seeds(:harp, numbers)
+}
+
+test "on a fresh page, the guitar plays its stretch and starts it again" {
+  tab = open_tab("/")
+  tab.set_frame_rate(4)
+  tab.click("Play")
+  wait(8s)
+  expect pitches(:guitar) == [60, 62, 64, 67, 69, 67, 64, 60, 62]
+}
+
+test "on a fresh page, the harp and mandolin go round, and keep their own arms" {
+  set_time_limit(120s)
+  tab = open_tab("/?melody={chromatic}&tempo=200")
+  tab.set_frame_rate(4)
+  tab.click("Family of 8, clockwise")
+  tab.click("Play")
+  var visited = List<Text>()
+  for _ in 0..24 {
+    wait(1s)
+    present = tab.texts(css(".present"))[1]
+    if visited.last() != present { visited.push(present) }
+    expect tab.texts(css(".part h3"))[..2] == ["arm 1 of 8", "arm 4 of 13"]
+    expect tab.texts(css(".arms [aria-pressed=true]")) == ["1"]
+    expect tab.address().contains("arms=sky.harp.1.8.round_mint.mandolin.4.13.round_")
+  }
+
+  expect visited
+    == [4, 12, 7, 2, 10, 5, 13, 8, 3, 11, 6, 1, 9, 4, 12].map(arm => "Now on arm {arm}")
+  expect_seeds(:harp, [9, 17, 25, 4, 12, 20, 28, 7, 15, 23, 31, 10, 18, 26, 5, 13, 21, 29])
+  expect_seeds(:harp, [8, 16, 24, 32, 3, 11, 19, 27, 6, 14, 22, 30, 9], after: 18)
+  expect are_spaced(heard(:harp), 0.15)
+}
+
+test "at a new angle, one player goes on along a longer stretch, and a regrouped one starts afresh" {
+  set_time_limit(120s)
+  tab = open_tab("/?melody={chromatic}&tempo=150")
+  tab.set_frame_rate(4)
+  tab.click("Play")
+  wait(2.5s)
+  tab.click("Pause")
+  expect pitches(:mandolin).size == 7
+  harp_notes = pitches(:harp).size
+  tab.click("Spokes")
+  tab.click("Play")
+  wait(2s)
+  expect_seeds(:mandolin, [17, 30, 43, 56, 69, 12, 25, 38, 51, 64])
+  expect_seeds(:harp, [1, 6, 11, 16, 4, 9, 14], after: harp_notes)
+  expect tab.value("Path for arm 1 of 5") == "round"
+  mandolin_notes = pitches(:mandolin).size
+  tab.click("Back to the center")
+  wait(1.5s)
+  expect_seeds(:mandolin, [17, 30, 43], after: mandolin_notes)
 }

@@ -1,12 +1,12 @@
 import test_tabs { css, open_tab, wait }
 import ./looking { drawn_seeds }
-import ./listening { FakeSpeaker }
+import ./listening { FakeSpeaker, whole_arms }
 import ./speaker { Speaker }
 
 with test_tabs, Speaker = FakeSpeaker {}
 
 test "a note is lit when it's heard, and not when it's sent" {
-  tab = open_tab("/")
+  tab = open_tab("/?arms={whole_arms}")
   tab.click("Scale")
   tab.click("Play")
 
@@ -19,7 +19,7 @@ test "a note is lit when it's heard, and not when it's sent" {
 }
 
 test "after a pause, the glow fades and each playhead waits on its next seed" {
-  tab = open_tab("/")
+  tab = open_tab("/?arms={whole_arms}")
   tab.click("Play")
   wait(100ms)
   tab.click("Pause")

@@ -37,6 +37,8 @@ test "a family at the rim is shown, traced, chosen and linked like any other" {
   tab.click("Family of 60, counterclockwise")
   expect traced_pairs(tab) == 88 and tab.count(css(".arms button")) == 60
   tab.click("Play arm 1 of 60")
+  expect tab.texts(css(".route")) == ["Seeds 301, 361"]
+  tab.type("Path for arm 1 of 60", "Whole arm")
   tab.click("Copy link")
   friend = open_tab(tab.address(), browser: "friend")
   expect friend.texts(css(".route")) == ["Seeds 1, 61, 121 … 361"]
