@@ -37,12 +37,18 @@ test "through a drift or a drag, each note is a plain model's for that moment's 
   tab = open_tab("/?melody={chromatic}&angle=137.42&arms=sky.harp.2.21.{path.name}&tempo=200")
   tab.set_frame_rate(4)
   tab.click("Play")
-  if is_drag { tab.finger_down(css(".head"), 15.0, 0.0) } else { tab.click("Let it drift") }
+  if is_drag {
+    tab.point_at(css(".head"), 15.0, 0.0)
+    tab.pointer_down()
+  } else {
+    tab.click("Let it drift")
+  }
+
   arm = Arm { family: 21, first: 1 }
   first = reckoned_next(path, arm, none, 137_420) else panic("the arm has a stretch")
   var expected: List<Int> = [first], routes = Set<Text>()
   for moment in 0..40 {
-    if is_drag { tab.finger_move(css(".head"), 15.0, F64(moment * 5 % 14)) }
+    if is_drag { tab.point_at(css(".head"), 15.0, F64(moment * 5 % 14)) }
     before = angles.parse(tab.value("Angle in degrees")) else panic("the field has an angle")
     wait(150ms)
     after = angles.parse(tab.value("Angle in degrees")) else panic("the field has an angle")
