@@ -4,6 +4,7 @@ import ./arms { Arm }
 import ./ensemble { Ensemble, Seat }
 import ./garden
 import ./paths { Path }
+import ./seeds { Seed }
 import ./strings { Instrument }
 
 pub var chosen = first_ensemble()
@@ -35,4 +36,9 @@ pub fn remove(seat: Seat) { @chosen.remove(seat) }
 
 pub fn hand(seat: Seat, instrument: Instrument) { @chosen.hand(seat, instrument) }
 
-pub fn set_path(seat: Seat, path: Path) { @chosen.set_path(seat, path) }
+pub fn set_path(seat: Seat, path: Path) {
+  // A path never changes a seed's note.
+  claim every seed: Seed { garden.flower.note(seed) == (old garden.flower).note(seed) }
+
+  @chosen.set_path(seat, path)
+}

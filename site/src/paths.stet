@@ -1,7 +1,8 @@
 // The paths that a player can take through the flower.
 import ./arms { Arm }
 import ./seeds { Seed }
-import ./spans { Span }
+import ./spans { Span, innermost, outermost }
+import ./spirals
 import ./stretches
 import ./sunflower { Sunflower }
 
@@ -13,17 +14,66 @@ pub table Path | title: Str {
 
 // What a player plays, once they've come to this arm.
 pub fn Path.span(self, flower: Sunflower, arm: Arm) -> Span? {
+  // In a family that the flower has, only Visible stretch can leave a player nothing to play.
+  claim if self is not :round or flower.families.has(arm.family) {
+    (result is none) == (self is :stretch and stretches.of(flower, arm) is none)
+  }
+
   if self is :whole { return Span.whole(arm) }
   stretch = stretches.of(flower, arm)
+  proof if flower.families.has(arm.family) {
+    stretches.every_family_has_a_stretch(flower, arm.family)
+  }
+
   if stretch is none and self is :round { stretches.clockwise_from(flower, arm) } else { stretch }
+}
+
+// The seed is in a stretch of this arm's family. It's that stretch's first, or else a neighbor of
+// the last seed, exactly the family's count beyond it.
+pub spec fn is_in_sight(flower: Sunflower, own: Arm, last: Seed?, seed: Seed) -> Bool {
+  stretch = stretches.of(flower, Arm.through(seed, own.family)) else return false
+  is_step = last is some(before)
+    and seed == before + own.family
+    and spirals.is_pair(flower.points, flower.points[before], flower.points[seed])
+  innermost(stretch) <= seed <= outermost(stretch) and (seed == innermost(stretch) or is_step)
+}
+
+// README.md's rule for the two paths that follow stretches.
+spec fn next_on_stretches(flower: Sunflower, own: Arm, last: Seed?, goes_round: Bool) -> Int? {
+  arm = if last is some(seed) { Arm.through(seed, own.family) } else { own }
+  if stretches.of(flower, arm) is some(stretch) {
+    seed = last else return innermost(stretch)
+    if innermost(stretch) <= seed and seed + own.family <= outermost(stretch) {
+      return seed + own.family
+    }
+
+    if not goes_round { return innermost(stretch) }
+  }
+
+  if goes_round { innermost(try stretches.clockwise_from(flower, arm)) } else { none }
 }
 
 // The seed that follows `last`, which is none for a player who starts afresh. The result is none if
 // they have nothing to play.
 pub fn Path.next_seed(self, flower: Sunflower, own: Arm, last: Seed?) -> Seed? {
+  proved require self is :round or if last is some(seed) { own.has(seed) }
+  claim (result is none) == (@span(flower, own) is none)
+  claim if self is not :whole {
+    result == next_on_stretches(flower, own, last, self is :round)
+  }
+
+  claim if self is not :whole and result is some(next) { is_in_sight(flower, own, last, next) }
+
   seed = last else return @span(flower, own)?.first()
   arm = Arm.through(seed, own.family)
   span = try @span(flower, arm)
-  if span.after(seed) is some(next) { return next }
+  if span.after(seed) is some(next) {
+    proof if self is not :whole {
+      stretches.each_step_joins_neighbors(flower, span, seed, next)
+    }
+
+    return next
+  }
+
   if self is :round { stretches.clockwise_from(flower, arm)?.first() } else { span.first() }
 }

@@ -31,7 +31,7 @@ pub fn Performance.new() -> Performance {
 }
 
 // The seed that a part last played, or none if it's to start afresh.
-pub fn Performance.last_seed(self, part: Part) -> Seed? {
+pub spec fn Performance.last_seed(self, part: Part) -> Seed? {
   last = try @playheads.get(part.seat)
   if last.arm == part.arm and last.path == part.path { last.seed } else { none }
 }
@@ -56,8 +56,10 @@ pub spec fn Performance.next_seed(self, flower: Sunflower, part: Part) -> Int? {
 pub fn Performance.forget_all_but(edit self, parts: [Part]) {
   claim every seat: Seat {
     before = (old @playheads).get(seat)
-    is_kept = before is some(last)
-      and any part in parts { part.seat == seat and last.is_kept_by(part) }
+    is_kept = before is some(last) and any part in parts {
+      part.seat == seat and part.path == last.path and (part.path is :whole or part.arm == last.arm)
+    }
+
     @playheads.get(seat) == if is_kept { before } else { none }
   }
 
@@ -70,12 +72,18 @@ pub fn Performance.forget_all_but(edit self, parts: [Part]) {
 fn Performance.step(edit self, flower: Sunflower, part: Part) -> Seed? {
   claim result == (old self).next_seed(flower, part)
   claim if result is some(seed) { part.path is :round or part.arm.has(seed) }
+  claim (result is none) == (part.path.span(flower, part.arm) is none)
   claim @last_seed(part) == result
   claim every seat: Seat {
     seat == part.seat or @playheads.get(seat) == (old @playheads).get(seat)
   }
 
-  next = part.path.next_seed(flower, part.arm, @last_seed(part))
+  before: Seed? = match @playheads.get(part.seat) {
+    some(last) if last.arm == part.arm and last.path == part.path => last.seed
+    else => none
+  }
+
+  next = part.path.next_seed(flower, part.arm, before)
   match next {
     some(seed) => @playheads[part.seat] = Playhead { arm: part.arm, path: part.path, seed }
     none => _ = @playheads.swap_remove(part.seat)
@@ -135,6 +143,15 @@ pub fn Performance.advance(
     invariant every pluck in plucks {
       pluck.seed == (old self).next_seed(flower, pluck.part)
         and @last_seed(pluck.part) == pluck.seed
+    }
+
+    invariant plucks.size == parts[..at].count(done => has_pluck(flower, done, rhythm, tick))
+    invariant plucks.map(pluck => pluck.part)
+      == parts[..at].filter(done => has_pluck(flower, done, rhythm, tick))
+    invariant every done in parts[..at] {
+      if rhythm.is_due(done.arm, tick) and done.path.span(flower, done.arm) is none {
+        @last_seed(done) is none
+      }
     }
 
     invariant every later in at..parts.size {

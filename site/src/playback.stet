@@ -5,6 +5,7 @@ import ./drawing { head_radius }
 import ./garden
 import ./lights { Flash }
 import ./notes { Note }
+import ./paths
 import ./performance { Performance, Pluck }
 import ./progress
 import ./rhythms { Rhythm, Tempo }
@@ -103,6 +104,13 @@ fn play_tick(at: F64) {
     (old garden.flower).families.has(pluck.part.arm.family)
       and pluck.seed == (old progress.so_far).next_seed(old garden.flower, pluck.part)
       and pluck.note == (old garden.flower).note(pluck.seed)
+  }
+
+  // Off the whole arm, nothing is played where no spiral shows at the present angle.
+  claim before send(pluck, _) {
+    last = (old progress.so_far).last_seed(pluck.part)
+    pluck.part.path is :whole
+      or paths.is_in_sight(old garden.flower, pluck.part.arm, last, pluck.seed)
   }
 
   for pluck in progress.advance(@rhythm) { send(pluck, at) }

@@ -8,9 +8,19 @@ pub data Span { arm: Arm, inner: Size, outer: Size }
 
 pub fn Span.whole(arm: Arm) -> Span { Span { arm, inner: 0, outer: arm.last_step() } }
 
-pub fn Span.first(self) -> Seed { @arm.seed_at(@inner) }
+pub spec fn innermost(span: Span) -> Int { span.arm.first + span.inner * span.arm.family }
+
+pub spec fn outermost(span: Span) -> Int { span.arm.first + span.outer * span.arm.family }
+
+pub fn Span.first(self) -> Seed {
+  claim result == innermost(self) and @has(result) and Arm.through(result, @arm.family) == @arm
+
+  @arm.seed_at(@inner)
+}
 
 pub fn Span.has(self, seed: Seed) -> Bool {
+  claim result == (@arm.has(seed) and innermost(self) <= seed <= outermost(self))
+
   @arm.has(seed) and @inner <= seed / @arm.family <= @outer
 }
 
@@ -19,6 +29,9 @@ pub fn Span.place_of(self, seed: Seed) -> Int { seed / @arm.family - @inner }
 
 // The next seed outward, if that and this one are both in the span.
 pub fn Span.after(self, seed: Seed) -> Seed? {
+  claim (result is not none)
+    == (@arm.has(seed) and innermost(self) <= seed and seed + @arm.family <= outermost(self))
+
   next = try @arm.after(seed)
   if @has(seed) and @has(next) { next } else { none }
 }
