@@ -44,9 +44,12 @@ pub fn of(flower: Sunflower, arm: Arm) -> Span? {
   points = flower.points
   var start = 0, inner = 0, outer = 0
   for step in 0..arm.last_step() {
+    // The run that has got this far began at `start`.
     invariant 0 <= start <= step and 0 <= inner <= outer <= step and step - start <= outer - inner
     invariant start == 0 or not is_joined(flower, arm, start - 1)
     invariant every earlier in start..step { is_joined(flower, arm, earlier) }
+
+    // The best run so far, if there's been one, goes from `inner` to `outer`.
     invariant inner == outer or is_run(flower, arm, inner, outer)
     invariant is_unbeaten(flower, arm, inner, outer, step)
 
@@ -110,6 +113,5 @@ pub proof fn each_step_joins_neighbors(flower: Sunflower, stretch: Span, seed: S
   claim spirals.is_pair(flower.points, flower.points[seed], flower.points[next])
 
   (arm, step) = (stretch.arm, seed / stretch.arm.family)
-  prove seed == arm.first + step * arm.family and next / arm.family == step + 1
   prove is_joined(flower, arm, step)
 }
