@@ -19,6 +19,11 @@ It's written in Stet, whose pages are experimental. It has only been tried in Ch
 
 After a change to how the spirals are measured, also run `stet run slow/every_angle.stet --release`.
 
+## Questions for the owner
+
+1. **Is a note "due" when it's sent to the speaker?** The page takes it so. That's up to 0.15 seconds before it sounds, as it always was, so that a busy page doesn't make it late. A change of angle or path in that time doesn't call it back, so in a quick drag a note can sound just after its seed has left the stretch.
+2. **Should a Whole arm player start afresh if they're regrouped and brought back before their next note?** They keep their place, since Whole arm has to play exactly as before. On the other two paths they start afresh.
+
 ## The paths
 
 An arm's *stretch* is its longest unbroken run of two or more seeds, each a neighbor of the next, at the present angle. A tie goes to the inner run, and some arms have none.
@@ -43,17 +48,25 @@ A family's button shows which way its arms wind going outward. They're straight 
 
 **Within a family of thirteen arms, each arm plays seeds exactly thirteen apart.**
 
-- Proved, of each tick that the page plays: every player who's due plucks once, in a family that the flower has. The seed is exactly that family's count beyond the player's last one, or else it's the arm's first, if they were at the rim or are new to the arm. A tick moves no playhead without a pluck. Every pluck but a rest is handed to the speaker once, with its seed's note and its player's instrument.
+- Proved, of each tick that the page plays: every player who's due plucks once, in a family that the flower has, unless they're on Visible stretch and have none. On Whole arm, the seed is exactly that family's count beyond the player's last one, or else it's the arm's first, if they were at the rim or are new to the arm or the path. A tick moves no playhead without a pluck, except that a silent player loses their place. Every pluck but a rest is handed to the speaker once, with its seed's note and its player's instrument.
 - Also proved: every arm is due at a steady pace, adding or removing a player keeps the others, and forgetting a player's playhead doesn't move another's. The compiler checks that only the controls under the flower can call `rewind`.
 - Only tested: that the ticks keep coming at the tempo, that each button adds or removes the right player, and that a playhead keeps its place between them, as through a pause or a nudge. The tests listen to the page out to the rim and round again, in both rhythms.
 
-**Changing the angle never changes a seed's note.**
+**On Visible stretch and Round the family, every seed played is in a stretch at that moment's angle.**
 
-- Proved: `garden.set_angle`, `turning.turn_to` and `turning.nudge` keep every seed's note. So does each step of a drift, `turning.creep`, also where it turns back. A planted melody repeats from the first seed to the last.
+- Proved: an arm's stretch is its longest run of neighbors, and the inner one on a tie. It has none only if no seed on it is a neighbor of the next.
+- Proved, of each tick that the page plays, and the flower as it is when that's sent: the seed is in a stretch, and is that stretch's first, or else a neighbor of the player's last, exactly the family's count beyond it. It's the next one outward just when that and the last are both in the stretch. Otherwise it's the first of the player's own stretch, or of the next one round.
+- Also proved: going round never falls silent, and takes the nearest arm that has a stretch, as `winding.arms_between` counts them. Regrouping keeps each path, and setting one path changes no other choice.
+- Only tested: that `arms_between` counts clockwise round the rim, which is compared with a plain model at drawn angles. So is that the page forgets a player's place as soon as their path or arm changes, in case it's changed back.
+- Not proved, but checked for all angles by slow/every_angle.stet: no two arms of a family meet the rim at one place, so going round reaches every stretch.
+
+**Neither the angle nor a path ever changes a seed's note.**
+
+- Proved: `garden.set_angle`, `turning.turn_to`, `turning.nudge` and `band.set_path` keep every seed's note. So does each step of a drift, `turning.creep`, also where it turns back. A planted melody repeats from the first seed to the last.
 - Checked by the compiler, for the whole page: the buttons, the field, the slider, the keys, a drag and the drift can turn the flower only through `set_angle`, and can't plant notes. Only the melody's controls and the loading of a link can do that. The drift can make a flower only in `creep`.
 - Where that stops: a new function in garden.stet that assigned a whole flower would need a claim of its own, if a handler or another task called it directly. So would one that put back a saved flower, if the drift called it outside `creep`. That a link is loaded only once, and that the picture shows each seed's note, is only tested.
 
-It's also proved that players regroup into the closest family, and that the two rhythms space their notes, as described below. So is that a preset or Clear keeps the melody that it replaces, unless that's blank or a preset. Showing and storing those melodies is only tested. The claims about the page's own state rest on Stet's experimental model of pages.
+It's also proved that players regroup into the closest family, and that the two rhythms space their notes, as described below. So is which way a family winds, though not that its button shows it. So is that a preset or Clear keeps the melody that it replaces, unless that's blank or a preset. Showing and storing those melodies is only tested. The claims about the page's own state rest on Stet's experimental model of pages.
 
 Everything else is only tested: reading melodies and links, each note's pitch, the strings' tuning, undo and redo, and all that the page draws and its controls do.
 
@@ -62,8 +75,6 @@ Everything else is only tested: reading melodies and links, each note's pitch, t
 ## What the brief left open
 
 - The thin gold lines join the neighbors in the chosen family.
-- A note is due, and so is decided, when it's sent to the speaker. That's up to 0.15 seconds before it sounds, so that a busy page doesn't make it late. A change of angle or path in that time doesn't call it back.
-- A player who's regrouped and brought back before their next note starts afresh on the two paths that follow stretches. On Whole arm they keep their place, as they always have.
 - The flower and the card show the present angle's stretch, on the arm that was last heard. If a new angle leaves the last seed outside it, there's no playhead or lit note until the next note. If it leaves that arm no stretch, a player who goes round is shown on the one that they'll play next.
 - A playhead names the note of the last seed that it reached. That's the sounding note, except in a pause, when it waits on its next seed and names that one.
 - On the two paths that follow stretches, a card keeps room for a whole arm's tune, so that no stretch changes its height.
@@ -82,7 +93,7 @@ It's all in site/src, with each file's tests beside it.
 
 | | |
 |-|-|
-| Rules, with no vars or views | notes, melody, angles, seeds, spirals, arms, sunflower, ensemble, lineup, rhythms, performance, strings, twist, drawing |
+| Rules, with no vars or views | notes, melody, angles, seeds, spirals, winding, arms, spans, sunflower, stretches, paths, ensemble, lineup, rhythms, performance, strings, twist, drawing |
 | State | garden, turning, band, progress, playback, lights, pointing, sharing |
 | Sound | speaker (the port), web_audio |
 | Views | app, picture, petals, trails, playheads, transport, keyboard, keys, note_row, undoing and the four panels |
