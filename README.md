@@ -6,6 +6,7 @@ One melody is planted, a note to a seed, across the 400 seeds of a sunflower. Th
 - **Plant a melody** of up to 32 notes. Type it, as in `C D F# Bb3 - G5`, or use the piano keys. A dash is a rest. Octaves go from 2 to 6, and a note without one is in octave 4. If you try a preset or press Clear, your own melody waits under "Your melodies" until the tab is closed.
 - **Choose the spirals.** Pick a family, and then up to six arms in all, by number or by clicking a seed.
 - **Give each player a path:** the whole arm, the stretch of it that the eye sees, or round all the stretches of its family.
+- **Choose a phrase length** of 4, 6 or 8 seeds, to hear the tunes as riffs.
 - **Nudge the angle** with the buttons, by dragging a seed round the flower, or by letting it drift.
 - **Copy the link** to keep the piece or send it to a friend.
 
@@ -21,8 +22,7 @@ After a change to how the spirals are measured, also run `stet run slow/every_an
 
 ## Questions for the owner
 
-1. **Is a note "due" when it's sent to the speaker?** The page takes it so. That's up to 0.15 seconds before it sounds, as it always was, so that a busy page doesn't make it late. A change of angle or path in that time doesn't call it back, so in a quick drag a note can sound just after its seed has left the stretch.
-2. **Should a Whole arm player start afresh if they're regrouped and brought back before their next note?** They keep their place, since Whole arm has to play exactly as before. On the other two paths they start afresh.
+1. **Should a phrase run on past the end of a short stretch?** It doesn't. The ticket for phrases ends one early only at the rim, but on Visible stretch and Round the family every seed played has to be in a stretch, and the page keeps that rule. So with 4, a fresh page's harp plays 9, 17, 25 and goes on to its next arm, without seed 33. Such a phrase is shorter than the number chosen, so players' riffs can differ in length. Whole arm always gives the full count, up to the rim.
 
 ## The paths
 
@@ -32,11 +32,29 @@ An arm's *stretch* is its longest unbroken run of two or more seeds, each a neig
 - **Visible stretch** plays the stretch outward, and starts it again. A player who's due and has no stretch is silent, and starts afresh once there is one.
 - **Round the family** plays the stretch of the player's own arm, then that of the next arm clockwise, and so on. Clockwise is the order in which the arms' curves would meet the rim. It skips an arm without a stretch, and loses no time. The player's own arm still gives the title, the button, the link, the regrouping and the timing.
 
-Each note is decided when it's due. If the last seed and the next along its arm are both in that arm's stretch, the next is played. Otherwise the stretch is over. A change of path, regrouping to another arm, or Back to the center starts a player afresh.
+Each note is decided when it's due. If the last seed and the next along its arm are both in that arm's stretch, the next is played. Otherwise the stretch is over. A change of path, regrouping to another arm, or Back to the center starts a player afresh. But a Whole arm player who's regrouped and brought back before their next note keeps their place.
+
+A note is *due* when it's sent to the speaker. That's up to 0.15 seconds before it sounds, so that a busy page doesn't make it late. A change of angle, path or phrase length in that time doesn't call it back.
 
 On a fresh page the harp and mandolin go round, and the guitar and bass play their stretches, as a newly chosen arm does. A link's player with no path, or an unreadable one, gets Whole arm.
 
 A family's button shows which way its arms wind going outward. They're straight if they turn less than 0.1° from seed to seed.
+
+## Phrases
+
+The piece has one phrase length: Full, 4, 6 or 8. With Full, a player's *phrase* is all of the arm or stretch that they're on, as above. With a number, it's the first that many seeds of it, rests included. It ends sooner at the rim, or where the stretch does.
+
+If a player's last seed and the next along that arm are both in the phrase as it is when the note is due, the next is played. Otherwise the phrase is over. The player starts it again, or on Round the family goes on to the next arm, losing no time. Choosing a length starts nobody afresh.
+
+A player's curve, beads and card show just the phrase, and the playhead never glides beyond it. Pointing at a seed previews its whole arm.
+
+Links and reloads keep the length. A fresh page has Full, and so does a link with no length or an unreadable one.
+
+These always hold:
+
+- With Full, everything plays as it did before there were phrases.
+- Every seed played is in its player's phrase at that moment.
+- The phrase length never changes a seed's note, or when notes are due.
 
 ## The rules, and what's proved
 
