@@ -4,11 +4,13 @@ import ./arms { Arm }
 import ./ensemble { Ensemble, Seat }
 import ./garden
 import ./paths { Path }
+import ./phrases { PhraseLength }
 import ./seeds { Seed }
 import ./strings { Instrument }
 
 pub var chosen = first_ensemble()
 pub live parts = @chosen.parts(garden.flower.families)
+pub var phrase_length = PhraseLength.full
 
 fn first_ensemble() -> Ensemble {
   var quartet = Ensemble()

@@ -1,5 +1,6 @@
 // The paths that a player can take through the flower.
 import ./arms { Arm }
+import ./phrases { PhraseLength, reaches }
 import ./seeds { Seed }
 import ./spans { Span, innermost, outermost }
 import ./spirals
@@ -12,7 +13,7 @@ pub table Path | title: Str {
   round        | "Round the family"
 }
 
-// What a player plays, once they've come to this arm.
+// What a player's phrase is cut from, once they've come to this arm.
 pub fn Path.span(self, flower: Sunflower, arm: Arm) -> Span? {
   // In a family that the flower has, only Visible stretch can leave a player nothing to play.
   claim if self is not :round or flower.families.has(arm.family) {
@@ -39,13 +40,19 @@ pub spec fn is_in_sight(flower: Sunflower, own: Arm, last: Seed?, seed: Seed) ->
 }
 
 // README.md's rule for the two paths that follow stretches.
-spec fn next_on_stretches(flower: Sunflower, own: Arm, last: Seed?, goes_round: Bool) -> Int? {
+spec fn next_on_stretches(
+  flower: Sunflower,
+  own: Arm,
+  last: Seed?,
+  length: PhraseLength,
+  goes_round: Bool,
+) -> Int? {
   arm = if last is some(seed) { Arm.through(seed, own.family) } else { own }
   if stretches.of(flower, arm) is some(stretch) {
     seed = last else return innermost(stretch)
-    if innermost(stretch) <= seed and seed + own.family <= outermost(stretch) {
-      return seed + own.family
-    }
+    next = seed + own.family
+    is_in_stretch = innermost(stretch) <= seed and next <= outermost(stretch)
+    if is_in_stretch and reaches(length, own.family, innermost(stretch), next) { return next }
 
     if not goes_round { return innermost(stretch) }
   }
@@ -55,11 +62,17 @@ spec fn next_on_stretches(flower: Sunflower, own: Arm, last: Seed?, goes_round: 
 
 // The seed that follows `last`, which is none for a player who starts afresh. The result is none if
 // they have nothing to play.
-pub fn Path.next_seed(self, flower: Sunflower, own: Arm, last: Seed?) -> Seed? {
+pub fn Path.next_seed(
+  self,
+  flower: Sunflower,
+  own: Arm,
+  last: Seed?,
+  length: PhraseLength,
+) -> Seed? {
   proved require self is :round or if last is some(seed) { own.has(seed) }
   claim (result is none) == (@span(flower, own) is none)
   claim if self is not :whole {
-    result == next_on_stretches(flower, own, last, self is :round)
+    result == next_on_stretches(flower, own, last, length, self is :round)
   }
 
   claim if self is not :whole and result is some(next) { is_in_sight(flower, own, last, next) }
@@ -67,7 +80,7 @@ pub fn Path.next_seed(self, flower: Sunflower, own: Arm, last: Seed?) -> Seed? {
   seed = last else return @span(flower, own)?.first()
   arm = Arm.through(seed, own.family)
   span = try @span(flower, arm)
-  if span.after(seed) is some(next) {
+  if length.phrase_of(span).after(seed) is some(next) {
     proof if self is not :whole {
       stretches.each_step_joins_neighbors(flower, span, seed, next)
     }

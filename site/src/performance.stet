@@ -3,6 +3,7 @@ import ./arms { Arm }
 import ./ensemble { Part, Seat }
 import ./notes { Note }
 import ./paths { Path }
+import ./phrases { PhraseLength, reaches }
 import ./rhythms { Rhythm }
 import ./seeds { Seed, seed_count }
 import ./sunflower { Sunflower }
@@ -39,16 +40,21 @@ pub spec fn Performance.last_seed(self, part: Part) -> Seed? {
 pub fn Performance.seats_with_places(self) -> List<Seat> { @playheads.keys() }
 
 // On the whole arm, a playhead moves outward by exactly its family's count. It goes to the center
-// only from the rim, or when it's new to the arm.
-pub spec fn Performance.next_seed(self, flower: Sunflower, part: Part) -> Int? {
+// only from the rim or the end of its phrase, or when it's new to the arm.
+pub spec fn Performance.next_seed(
+  self,
+  flower: Sunflower,
+  part: Part,
+  length: PhraseLength,
+) -> Int? {
   if part.path is not :whole {
-    return part.path.next_seed(flower, part.arm, @last_seed(part))
+    return part.path.next_seed(flower, part.arm, @last_seed(part), length)
   }
 
-  match @last_seed(part) {
-    some(last) if last + part.arm.family < seed_count => last + part.arm.family
-    else => part.arm.first
-  }
+  Arm { family, first } = part.arm
+  last = @last_seed(part) else return first
+  next = last + family
+  if next < seed_count and reaches(length, family, first, next) { next } else { first }
 }
 
 // Whoever next takes an empty seat starts afresh, even on the same arm. So does a player who
@@ -69,8 +75,8 @@ pub fn Performance.forget_all_but(edit self, parts: [Part]) {
 }
 
 // Moves one part's playhead on to its next seed. If there's none, the part loses its place.
-fn Performance.step(edit self, flower: Sunflower, part: Part) -> Seed? {
-  claim result == (old self).next_seed(flower, part)
+fn Performance.step(edit self, flower: Sunflower, part: Part, length: PhraseLength) -> Seed? {
+  claim result == (old self).next_seed(flower, part, length)
   claim if result is some(seed) { part.path is :round or part.arm.has(seed) }
   claim (result is none) == (part.path.span(flower, part.arm) is none)
   claim @last_seed(part) == result
@@ -83,7 +89,7 @@ fn Performance.step(edit self, flower: Sunflower, part: Part) -> Seed? {
     else => none
   }
 
-  next = part.path.next_seed(flower, part.arm, before)
+  next = part.path.next_seed(flower, part.arm, before, length)
   match next {
     some(seed) => @playheads[part.seat] = Playhead { arm: part.arm, path: part.path, seed }
     none => _ = @playheads.swap_remove(part.seat)
@@ -103,6 +109,7 @@ pub fn Performance.advance(
   flower: Sunflower,
   parts: [Part],
   rhythm: Rhythm,
+  length: PhraseLength,
 ) -> List<Pluck> {
   proved require ensemble.have_own_seats(parts)
 
@@ -113,6 +120,7 @@ pub fn Performance.advance(
       and pluck.note == flower.note(pluck.seed)
   }
 
+  // Who plucks, and on which tick, has nothing to do with the phrase length.
   claim result.size == parts.count(part => has_pluck(flower, part, rhythm, old @tick))
   claim result.map(pluck => pluck.part)
     == parts.filter(part => has_pluck(flower, part, rhythm, old @tick))
@@ -120,7 +128,8 @@ pub fn Performance.advance(
 
   // Each pluck is of its part's next seed, and the pluck after it will go on from there.
   claim every pluck in result {
-    pluck.seed == (old self).next_seed(flower, pluck.part) and @last_seed(pluck.part) == pluck.seed
+    pluck.seed == (old self).next_seed(flower, pluck.part, length)
+      and @last_seed(pluck.part) == pluck.seed
   }
 
   // A player who's due and has nothing to play will start afresh.
@@ -141,7 +150,7 @@ pub fn Performance.advance(
   for at, part in parts {
     invariant every pluck in plucks { parts[..at].has(pluck.part) }
     invariant every pluck in plucks {
-      pluck.seed == (old self).next_seed(flower, pluck.part)
+      pluck.seed == (old self).next_seed(flower, pluck.part, length)
         and @last_seed(pluck.part) == pluck.seed
     }
 
@@ -159,7 +168,7 @@ pub fn Performance.advance(
     }
 
     if not rhythm.is_due(part.arm, tick) { continue }
-    seed = @step(flower, part) else continue
+    seed = @step(flower, part, length) else continue
     plucks.push(Pluck { part, seed, note: flower.note(seed) })
   }
 

@@ -17,9 +17,13 @@ fn play(
   ticks: Int,
   rhythm: Rhythm = :free,
   flower: Sunflower = scale,
+  length: PhraseLength = :full,
 ) -> List<Seed> {
   var plucks = List<Pluck>()
-  for _ in 0..ticks { plucks.append(performance.advance(flower, parts, rhythm)) }
+  for _ in 0..ticks {
+    plucks.append(performance.advance(flower, parts, rhythm, length))
+  }
+
   plucks.map(pluck => pluck.seed)
 }
 
@@ -94,4 +98,24 @@ test "a player who's due and has no stretch is silent, and starts afresh once th
   (ticks, next) = each((75, 325), (76, 249))
   expect play(edit performance, [part], ticks, flower: parted) == []
   expect play(edit performance, [part], 76, flower: joined) == [next]
+}
+
+test "with phrases of 4, a player goes round all 13 spokes in 52 notes" {
+  part = Part { ..harp, arm: Arm { family: 13, first: 3 }, path: :round }
+  spokes = Sunflower(scale.melody, angles.Landmark.spokes.angle)
+  var performance = Performance()
+  played = play(edit performance, [part], 104 * 13, flower: spokes, length: :four)
+  expect played[..13].map(seed => seed + 1) == [17, 30, 43, 56, 12, 25, 38, 51, 7, 20, 33, 46, 15]
+  expect Set.of(played).size == 52 and played[52..] == played[..52]
+}
+
+test "a phrase ends with a stretch that's shorter, and only the whole arm plays on" {
+  (path, numbers) = each(
+    (Path.whole, [1, 9, 17, 25, 1, 9, 17, 25]),
+    (Path.stretch, [9, 17, 25, 9, 17, 25, 9, 17]),
+    (Path.round, [9, 17, 25, 4, 12, 20, 28, 7]),
+  )
+  part = Part { ..harp, arm: Arm { family: 8, first: 0 }, path }
+  var performance = Performance()
+  expect play(edit performance, [part], 64, length: :four).map(seed => seed + 1) == numbers
 }

@@ -95,14 +95,15 @@ fn play_tick(at: F64) {
   }
 
   // No player is left out.
-  claim before Performance.advance(_, _, players, pace) {
+  claim before Performance.advance(_, _, players, pace, _) {
     players == (old band.chosen).parts((old garden.flower).families) and pace == old @rhythm
   }
 
   // What's sent is the next seed along a spiral of the flower that's shown, with that seed's note.
   claim before send(pluck, _) {
     (old garden.flower).families.has(pluck.part.arm.family)
-      and pluck.seed == (old progress.so_far).next_seed(old garden.flower, pluck.part)
+      and pluck.seed
+        == (old progress.so_far).next_seed(old garden.flower, pluck.part, old band.phrase_length)
       and pluck.note == (old garden.flower).note(pluck.seed)
   }
 

@@ -24,7 +24,7 @@ pub fn advance(rhythm: Rhythm) -> List<Pluck> {
     has_played or is_stranded or @so_far.last_seed(part) == (old @so_far).last_seed(part)
   }
 
-  @so_far.advance(garden.flower, present_parts(), rhythm)
+  @so_far.advance(garden.flower, present_parts(), rhythm, band.phrase_length)
 }
 
 pub fn forget_lost_places() {

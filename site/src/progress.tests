@@ -45,7 +45,7 @@ test "through a drift or a drag, each note is a plain model's for that moment's 
   }
 
   arm = Arm { family: 21, first: 1 }
-  first = reckoned_next(path, arm, none, 137_420) else panic("the arm has a stretch")
+  first = reckoned_next(path, arm, none, 137_420, :full) else panic("the arm has a stretch")
   var expected: List<Int> = [first], routes = Set<Text>()
   for moment in 0..40 {
     if is_drag { tab.point_at(css(".head"), 15.0, F64(moment * 5 % 14)) }
@@ -58,7 +58,7 @@ test "through a drift or a drag, each note is a plain model's for that moment's 
     // A drift moves on a little during the wait, and the note was due at one of those angles.
     choices = List
       .filled_by(after - before + 1, i => before + i)
-      .filter_map(angle => { reckoned_next(path, arm, expected.last(), angle) })
+      .filter_map(angle => { reckoned_next(path, arm, expected.last(), angle, :full) })
 
     expected.push(choices.first_where(seed => 48 + seed % 31 == pitch) else panic("a wrong seed"))
   }
