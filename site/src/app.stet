@@ -2,7 +2,7 @@ import widgets/toasts
 import widgets/tooltips
 import ./sharing { ShareButton }
 import ./speaker { Speaker }
-import ./transport { Transport }
+import ./transport { RewindButton, Transport }
 import ./web_audio { WebAudio }
 import ./angle_panel { AnglePanel }
 import ./ensemble_panel { EnsemblePanel }
@@ -32,8 +32,8 @@ claim never uses Performance.advance except [playback.play_tick]
 claim never uses playback.send except [playback.play_tick]
 claim never uses Speaker.play except [playback.send, playback.audition]
 
-// No change of angle, melody or players sends everyone back to the center.
-claim never uses progress.rewind except [Transport]
+// No change of angle, melody, players or phrase length sends everyone back to the center.
+claim never uses progress.rewind except [RewindButton]
 
 view Page() {
   <main class="dark" on.keydown={keys.press(event)}>

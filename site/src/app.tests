@@ -13,9 +13,13 @@ test "the page fits a phone, a tablet and a laptop, with Play on the first scree
   expect play.y + play.height <= F64(height)
 }
 
-test "the first four cards fit a window of 1280 by 800" {
+test "the first four cards, Play and the phrase choice fit a window of 1280 by 800" {
   tab = open_tab("/")
   tab.resize(1280, 800)
+  tab.click(each("Full phrases", "Phrases of 4"))
+  controls = tab.bounding_boxes(css(".play, .phrase"))
+  expect controls.size == 2 and controls.all(box => box.y >= 0.0 and box.y + box.height <= 800.0)
+  expect tab.bounding_box(css("main")).y == 0.0  // The click didn't have to scroll.
   cards = tab.bounding_boxes(css(".part"))
   expect cards.size == 4 and cards.all(card => card.y + card.height <= 800.0)
 }

@@ -44,3 +44,12 @@ pub fn set_path(seat: Seat, path: Path) {
 
   @chosen.set_path(seat, path)
 }
+
+pub fn set_phrase_length(length: PhraseLength) {
+  claim @phrase_length == length
+
+  // The phrase length never changes a seed's note.
+  claim every seed: Seed { garden.flower.note(seed) == (old garden.flower).note(seed) }
+
+  @phrase_length = length
+}

@@ -5,7 +5,7 @@ import ./strings { Instrument }
 
 with test_tabs, Speaker = FakeSpeaker {}
 
-fn are_spaced(sounds: [Sound], seconds: F64) -> Bool {
+pub fn are_spaced(sounds: [Sound], seconds: F64) -> Bool {
   for i in 1..sounds.size {
     if (sounds[i].at - sounds[i - 1].at - seconds).abs() > 0.0001 { return false }
   }

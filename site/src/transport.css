@@ -25,3 +25,22 @@
   width: 8rem;
   text-align: center;
 }
+
+.manner {
+  display: flex;
+  flex-wrap: wrap;
+  justify-content: center;
+  gap: 0.3rem 1.2rem;
+}
+
+.phrase {
+  align-items: center;
+}
+
+.phrase span {
+  margin-inline-end: 0.2rem;
+}
+
+.phrase button {
+  min-width: 2.2rem;
+}
