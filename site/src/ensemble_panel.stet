@@ -87,8 +87,9 @@ view Tune(part: Part, span: Span?) {
     none
   }
 
-  // No stretch has a longer tune than all of the family's first arm.
-  live longest = garden.flower.tune_along(Span.whole(Arm { ..part.arm, first: 0 })).size
+  // No phrase has a longer tune than the one that begins at the family's first seed.
+  live first_arm = Span.whole(Arm { ..part.arm, first: 0 })
+  live longest = garden.flower.tune_along(band.phrase_length.phrase_of(@first_arm)).size
 
   <div class="tune">
     <div>

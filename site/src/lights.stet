@@ -1,6 +1,7 @@
 // What's being heard at this moment. Notes are sent to the speaker early, so each one is held
 // back here until it's due.
 import ./arms { Arm }
+import ./band
 import ./ensemble { Part, Seat }
 import ./garden
 import ./performance { Pluck }
@@ -40,13 +41,14 @@ fn last_heard(part: Part) -> Flash? {
   if played.arm == part.arm and played.path == part.path { flash } else { none }
 }
 
-// The whole arm or the stretch that a part is on, as it is at the present angle.
+// The phrase that a part is on, as it is at the present angle and length.
 pub fn span(part: Part) -> Span? {
   seed = last_heard(part)?.pluck.seed else part.arm.first
-  part.path.span(garden.flower, Arm.through(seed, part.arm.family))
+  arm = Arm.through(seed, part.arm.family)
+  band.phrase_length.phrase_of(try part.path.span(garden.flower, arm))
 }
 
-// What a part last played, unless a new angle has left that seed out of the span that it's on.
+// What a part last played, unless a new angle or length has left that seed out of its phrase.
 pub fn playhead(part: Part, present: Span) -> Flash? {
   flash = try last_heard(part)
   if present.has(flash.pluck.seed) { flash } else { none }

@@ -97,3 +97,51 @@ test "going round from an arm with no stretch, a player is shown where they'll b
   expect tab.texts(css(".part h3")) == ["arm 22 of 76"] and tab.is_visible("Now on arm 43")
   expect_shown(tab, "271, 347", "G A", 271, 347)
 }
+
+test "the card, the beads and the curve show just the phrase" {
+  (player, length, route, tune, first, last) = each(
+    ("2.21.stretch", "4", "44, 65, 86, 107", "C D – E", 44, 107),
+    ("12.34.stretch", "8", "80, 114, 148 … 318", "D E G A G E – D", 80, 318),
+    ("1.8", "6", "1, 9, 17 … 41", "A3 – A D C E", 1, 41),
+    ("4.13.round", "4", "17, 30, 43, 56", "A E D A3", 17, 56),
+    ("1.8.stretch", "6", "9, 17, 25", "– A D", 9, 25),
+  )
+  tab = open_tab("/?arms=sky.harp.{player}")
+  tab.click("Phrases of {length}")
+  expect_shown(tab, route, tune, first, last)
+}
+
+test "going round, the card and the flower move on with each phrase" {
+  tab = open_tab("/?arms=sky.harp.4.13.round&tempo=120")
+  for control in ["Phrases of 4", "Play"] { tab.click(control) }
+  wait(2s)
+  expect tab.is_visible("Now on arm 4") and tab.texts(css(".sounding")) == ["A3"]
+  expect is_playhead_on(tab, 56)
+  wait(100ms)
+  expect tab.is_visible("Now on arm 12") and tab.texts(css(".sounding")) == ["A3"]
+  expect_shown(tab, "12, 25, 38, 51", "A3 D G G", 12, 51)
+}
+
+test "a playhead keeps within its phrase as the length changes" {
+  tab = open_tab("/?arms=sky.harp.2.21.stretch&tempo=180")
+  tab.click("Play")
+  wait(2.7s)
+  tab.click("Pause")
+  wait(1s)
+
+  // Its last seed was 149, which ends a phrase of 6, and isn't in one of 4.
+  expect is_playhead_on(tab, 170)
+  tab.click("Phrases of 6")
+  expect is_playhead_on(tab, 149) and tab.texts(css(".playhead")) == ["A"]
+  tab.click("Phrases of 4")
+  expect tab.count(css(".playhead, .sounding")) == 0
+  tab.click("Full phrases")
+  expect is_playhead_on(tab, 170) and tab.texts(css(".sounding")) == ["A"]
+}
+
+test "a phrase that outlasts its tune has a bead for each seed, and its tune is shown once" {
+  tab = open_tab("/?arms=sky.harp.55.55")
+  tab.click("Phrases of 8")
+  expect tab.texts(css(".route")) == ["Seeds 55, 110, 165 … 385"]
+  expect tab.count(css(".bead")) == 7 and tab.texts(css(".part li")) == ["C"]
+}

@@ -66,3 +66,12 @@ test "an interrupted press that wasn't a drag leaves a drift alone" {
   tab.cancel_touch()
   expect tab.value("Angle in degrees") == "137.528°" and tab.is_checked("Let it drift")
 }
+
+test "pointing at a seed previews its whole arm, whatever the phrase length" {
+  tab = open_tab("/?arms=sky.harp.17.21")
+  curve = tab.attribute(css(".curve"), "d")
+  tab.click("Phrases of 4")
+  tab.point_at(css(".head"), seed_101.x, seed_101.y)
+  expect tab.count(css(".trail .bead")) == 4 and tab.count(css(".preview .bead")) == 19
+  expect tab.attribute(css(".preview .curve"), "d") == curve
+}
