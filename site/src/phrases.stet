@@ -30,3 +30,11 @@ pub fn PhraseLength.phrase_of(self, span: Span) -> Span {
   most = @most_seeds else return span
   Span { ..span, outer: min(span.outer, span.inner + most - 1) }
 }
+
+// The length as it's written in a link.
+pub fn PhraseLength.word(self) -> Text { @title.lower_ascii() }
+
+// A link may have been cut short or edited, and then it gets Full.
+pub fn parse(word: Str) -> PhraseLength {
+  PhraseLength.all.first_where(length => length.word() == word) else :full
+}

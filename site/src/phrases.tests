@@ -19,3 +19,6 @@ test "a phrase that reaches the end of its stretch ends there" (length: PhraseLe
   stretch = Span { arm: Arm { family: 8, first: 0 }, inner: 1, outer: 3 }
   expect length.phrase_of(stretch).route() == "9, 17, 25"
 }
+
+expect PhraseLength.all.map(length => length.word()) == ["full", "4", "6", "8"]
+expect PhraseLength.all.all(length => parse(length.word()) == length)

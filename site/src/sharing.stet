@@ -10,12 +10,13 @@ import ./band
 import ./garden
 import ./lineup
 import ./melody
+import ./phrases
 import ./playback
 import ./rhythms { Rhythm, Tempo }
 import ./turning
 
-// The piece, as it's written in a link.
-data Piece { tune: Text, angle: Text, arms: Text, tempo: Text, rhythm: Text }
+// The piece, as it's written in a link. One that was stored before there were phrases has none.
+data Piece { tune: Text, angle: Text, arms: Text, tempo: Text, rhythm: Text, phrase: Text = "" }
 Piece is Json
 
 // All that had been made while the tab was at this address.
@@ -30,6 +31,7 @@ live piece = Piece {
   arms: lineup.written(band.chosen),
   tempo: "{playback.tempo}",
   rhythm: playback.rhythm.name,
+  phrase: band.phrase_length.word(),
 }
 
 live visit = Visit {
@@ -42,8 +44,10 @@ live visit = Visit {
 var is_loaded = false
 
 fn update_address() {
-  Piece { tune, angle, arms, tempo, rhythm } = @piece
-  router.replace("?melody={tune}&angle={angle}&arms={arms}&tempo={tempo}&rhythm={rhythm}")
+  Piece { tune, angle, arms, tempo, rhythm, phrase } = @piece
+  router.replace(
+    "?melody={tune}&angle={angle}&arms={arms}&tempo={tempo}&rhythm={rhythm}&phrase={phrase}"
+  )
 }
 
 // Whatever is missing from the address keeps its first value.
@@ -54,6 +58,7 @@ fn piece_in_address() -> Piece {
     arms: router.query("arms") else @piece.arms,
     tempo: router.query("tempo") else @piece.tempo,
     rhythm: router.query("rhythm") else @piece.rhythm,
+    phrase: router.query("phrase") else @piece.phrase,
   }
 }
 
@@ -61,6 +66,7 @@ fn piece_in_address() -> Piece {
 fn open(given: Piece) {
   garden.write_melody(given.tune)
   band.seat_all(lineup.parse(given.arms))
+  band.set_phrase_length(phrases.parse(given.phrase))
   if angles.parse(given.angle) is some(angle) { turning.turn_to(angle) }
   if Rhythm.from_name(given.rhythm) is some(rhythm) { playback.set_rhythm(rhythm) }
   if given.tempo.to_int() is some(number) and Tempo.of(number) is some(tempo) {

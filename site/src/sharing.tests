@@ -1,6 +1,7 @@
 import test_tabs { BrowserTab, css, open_tab, wait }
 import ./listening { FakeSpeaker }
 import ./speaker { Speaker }
+import ./transport { phrase_choice }
 
 with test_tabs
 
@@ -97,7 +98,17 @@ test "if the tab's storage fills up, a reload still has what's in the address" {
   expect tab.value("Melody") == "C D"
 }
 
-type Step = write(Text) | add_note | clear | nudge | choose_arm | set_tempo(Tempo) | free | linger
+type Step =
+  | write(Text)
+  | add_note
+  | clear
+  | nudge
+  | choose_arm
+  | set_tempo(Tempo)
+  | free
+  | shorten
+  | linger
+
 type Steps = List<Step> where it.size <= 6
 
 fn take_step(tab: BrowserTab, step: Step) {
@@ -109,6 +120,7 @@ fn take_step(tab: BrowserTab, step: Step) {
     :choose_arm => tab.click(css(".arms button:first-child"))
     :set_tempo(tempo) => tab.type("Tempo", "{tempo}")
     :free => tab.click("As it grew")
+    :shorten => tab.click("Phrases of 4")
     :linger => wait(300ms)
   }
 }
@@ -141,4 +153,44 @@ test "a reload and a copied link both keep each player's path" {
   expect paths_in(tab) == [name, "whole"]
   tab.click("Copy link")
   expect paths_in(open_tab(tab.address(), browser: "friend")) == [name, "whole"]
+}
+
+test "a reload and a copied link both keep the phrase length" {
+  tab = open_tab("/?phrase={each("full", "4")}")
+  (button, title) = each(("Phrases of 6", "6"), ("Full phrases", "Full"))
+  tab.click(button)
+  tab.reload()
+  expect phrase_choice(tab) == [title]
+  tab.click("Copy link")
+  expect (tab.copied() else "").ends_with(tab.address())
+  expect phrase_choice(open_tab(tab.address(), browser: "friend")) == [title]
+}
+
+test "a link with no phrase length, or an unreadable one, gets Full and keeps the rest" {
+  tab = open_tab("/?melody=F+G+A&angle=99.502&arms=mint.koto.2.7.round&tempo=72&rhythm=free")
+  for control in ["Phrases of 6", "Copy link"] { tab.click(control) }
+  link = tab.address()
+  expect link.ends_with("&phrase=6")
+  tab.visit(
+    link.replace("&phrase=6", each("", "&phrase=", "&phrase=5", "&phrase=0", "&phrase=many"))
+  )
+  expect phrase_choice(tab) == ["Full"]
+  tab.click("Copy link")
+  expect tab.address() == link.replace("&phrase=6", "&phrase=full")
+}
+
+test "an old link opens on Full and Whole arm" {
+  tab = open_tab("/?arms=sky.harp.1.8")
+  expect phrase_choice(tab) == ["Full"] and tab.value("Path for arm 1 of 8") == "whole"
+}
+
+test "a visit that was stored before there were phrases still opens" {
+  tab = open_tab("/?phrase=4")
+  wait(1s)
+  stored = `{"tune":"C D","angle":"137.508","arms":"sky.harp.1.8","tempo":"72","rhythm":"free"}`
+  rest = `"melody_text":"C D H","earlier_melodies":[]`
+  tab.store(:session, "visit", "\{\"address\":\"{tab.address()}\",\"piece\":{stored},{rest}}")
+  tab.reload()
+  expect tab.value("Melody") == "C D H" and tab.value("Tempo") == "72"
+  expect phrase_choice(tab) == ["Full"]
 }
