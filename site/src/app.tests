@@ -72,7 +72,9 @@ test "the cards stay put as players go round, and as stretches grow, shrink and 
 }
 
 test "with a phrase length, a card keeps room for just a phrase, and stays put as that comes and goes" {
-  tab = open_tab("/?melody={chromatic}&angle=137.308&arms=sky.harp.22.76.stretch_lime.harp.1.8.round")
+  tab = open_tab(
+    "/?melody={chromatic}&angle=137.308&arms=sky.harp.22.76.stretch_lime.harp.1.8.round"
+  )
   tab.resize(each(320, 1280), 800)
   tab.click("Phrases of 4")
   tab.focus("+0.01")

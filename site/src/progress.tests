@@ -3,6 +3,7 @@ import ./angles
 import ./arms { Arm }
 import ./listening { FakeSpeaker, chromatic, expect_seeds, pitches }
 import ./paths { Path, reckoned_next }
+import ./phrases { PhraseLength }
 import ./speaker { Speaker }
 
 with test_tabs, Speaker = FakeSpeaker {}
@@ -34,7 +35,13 @@ test "after a pause, the next note is decided by the angle that's been set" {
 test "through a drift or a drag, each note is a plain model's for that moment's angle" {
   set_time_limit(120s)
   (path, is_drag) = (each(Path.stretch, Path.round), each(false, true))
-  tab = open_tab("/?melody={chromatic}&angle=137.42&arms=sky.harp.2.21.{path.name}&tempo=200")
+
+  // This phrase of 4 first moves at 137.585°, and the family of 21 goes at 137.626°. So its test
+  // starts at a wider angle, has less room to drag, and meets fewer routes.
+  (length, start, room, least_routes) =
+    each((PhraseLength.full, 137_420, 14, 5), (PhraseLength.four, 137_497, 9, 4))
+  piece = "angle={angles.typed(start)}&arms=sky.harp.2.21.{path.name}&phrase={length.word()}"
+  tab = open_tab("/?melody={chromatic}&{piece}&tempo=200")
   tab.set_frame_rate(4)
   tab.click("Play")
   if is_drag {
@@ -45,10 +52,10 @@ test "through a drift or a drag, each note is a plain model's for that moment's 
   }
 
   arm = Arm { family: 21, first: 1 }
-  first = reckoned_next(path, arm, none, 137_420, :full) else panic("the arm has a stretch")
+  first = reckoned_next(path, arm, none, start, length) else panic("the arm has a stretch")
   var expected: List<Int> = [first], routes = Set<Text>()
   for moment in 0..40 {
-    if is_drag { tab.point_at(css(".head"), 15.0, F64(moment * 5 % 14)) }
+    if is_drag { tab.point_at(css(".head"), 15.0, F64(moment * 5 % room)) }
     before = angles.parse(tab.value("Angle in degrees")) else panic("the field has an angle")
     wait(150ms)
     after = angles.parse(tab.value("Angle in degrees")) else panic("the field has an angle")
@@ -58,10 +65,25 @@ test "through a drift or a drag, each note is a plain model's for that moment's 
     // A drift moves on a little during the wait, and the note was due at one of those angles.
     choices = List
       .filled_by(after - before + 1, i => before + i)
-      .filter_map(angle => { reckoned_next(path, arm, expected.last(), angle, :full) })
+      .filter_map(angle => { reckoned_next(path, arm, expected.last(), angle, length) })
 
     expected.push(choices.first_where(seed => 48 + seed % 31 == pitch) else panic("a wrong seed"))
   }
 
-  expect expected.size >= 13 and routes.size >= 5
+  expect expected.size >= 13 and routes.size >= least_routes
+}
+
+test "regrouped and brought back before their next note, only a Whole arm player keeps their place" {
+  (path, numbers) = each(("whole", [2, 23, 44]), ("stretch", [44, 65, 44]), ("round", [44, 65, 44]))
+  tab = open_tab(
+    "/?melody={chromatic}&arms=sky.harp.2.21.{path}&tempo=180&phrase={each("full", "4")}"
+  )
+  tab.set_frame_rate(4)
+  tab.click("Play")
+  wait(600ms)
+  for control in ["Pause", "Lucas"] { tab.click(control) }
+  expect tab.is_visible("Remove arm 2 of 18")
+  for control in ["Golden", "Play"] { tab.click(control) }
+  wait(500ms)
+  expect_seeds(:harp, numbers)
 }
