@@ -39,6 +39,22 @@ pub spec fn is_in_sight(flower: Sunflower, own: Arm, last: Seed?, seed: Seed) ->
   innermost(stretch) <= seed <= outermost(stretch) and (seed == innermost(stretch) or is_step)
 }
 
+// The seed is in the phrase of the arm that it's on, which is the player's own unless they go
+// round.
+pub spec fn is_in_phrase(
+  flower: Sunflower,
+  path: Path,
+  own: Arm,
+  length: PhraseLength,
+  seed: Seed,
+) -> Bool {
+  if path is not :round and not own.has(seed) { return false }
+  if path is :whole { return reaches(length, own.family, own.first, seed) }
+  stretch = stretches.of(flower, Arm.through(seed, own.family)) else return false
+  innermost(stretch) <= seed <= outermost(stretch)
+    and reaches(length, own.family, innermost(stretch), seed)
+}
+
 // README.md's rule for the two paths that follow stretches.
 spec fn next_on_stretches(
   flower: Sunflower,
@@ -76,6 +92,7 @@ pub fn Path.next_seed(
   }
 
   claim if self is not :whole and result is some(next) { is_in_sight(flower, own, last, next) }
+  claim if result is some(next) { is_in_phrase(flower, self, own, length, next) }
 
   seed = last else return @span(flower, own)?.first()
   arm = Arm.through(seed, own.family)

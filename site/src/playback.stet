@@ -2,6 +2,7 @@
 import widgets/toasts
 import ./band
 import ./drawing { head_radius }
+import ./ensemble { Part }
 import ./garden
 import ./lights { Flash }
 import ./notes { Note }
@@ -112,6 +113,12 @@ fn play_tick(at: F64) {
     last = (old progress.so_far).last_seed(pluck.part)
     pluck.part.path is :whole
       or paths.is_in_sight(old garden.flower, pluck.part.arm, last, pluck.seed)
+  }
+
+  // Every seed that's played is in its player's phrase, at the present angle and length.
+  claim before send(pluck, _) {
+    Part { path, arm, .. } = pluck.part
+    paths.is_in_phrase(old garden.flower, path, arm, old band.phrase_length, pluck.seed)
   }
 
   for pluck in progress.advance(@rhythm) { send(pluck, at) }
