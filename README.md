@@ -32,7 +32,7 @@ An arm's *stretch* is its longest unbroken run of two or more seeds, each a neig
 - **Visible stretch** plays the stretch outward, and starts it again. A player who's due and has no stretch is silent, and starts afresh once there is one.
 - **Round the family** plays the stretch of the player's own arm, then that of the next arm clockwise, and so on. Clockwise is the order in which the arms' curves would meet the rim. It skips an arm without a stretch, and loses no time. The player's own arm still gives the title, the button, the link, the regrouping and the timing.
 
-Each note is decided when it's due. If the last seed and the next along its arm are both in that arm's stretch, the next is played. Otherwise the stretch is over. A change of path, regrouping to another arm, or Back to the center starts a player afresh. But a Whole arm player who's regrouped and brought back before their next note keeps their place.
+Each note is decided when it's due. With Full phrases, if the last seed and the next along its arm are both in that arm's stretch, the next is played. Otherwise the stretch is over. A change of path, regrouping to another arm, or Back to the center starts a player afresh. But a Whole arm player who's regrouped and brought back before their next note keeps their place.
 
 A note is *due* when it's sent to the speaker. That's up to 0.15 seconds before it sounds, so that a busy page doesn't make it late. A change of angle, path or phrase length in that time doesn't call it back.
 
@@ -66,21 +66,27 @@ These always hold:
 
 **Within a family of thirteen arms, each arm plays seeds exactly thirteen apart.**
 
-- Proved, of each tick that the page plays: every player who's due plucks once, in a family that the flower has, unless they're on Visible stretch and have none. On Whole arm, the seed is exactly that family's count beyond the player's last one, or else it's the arm's first, if they were at the rim or are new to the arm or the path. A tick moves no playhead without a pluck, except that a silent player loses their place. Every pluck but a rest is handed to the speaker once, with its seed's note and its player's instrument.
-- Also proved: every arm is due at a steady pace, adding or removing a player keeps the others, and forgetting a player's playhead doesn't move another's. The compiler checks that only the controls under the flower can call `rewind`.
+- Proved, of each tick that the page plays: every player who's due plucks once, in a family that the flower has, unless they're on Visible stretch and have none. On Whole arm, the seed is exactly that family's count beyond the player's last one, or else it's the arm's first, if they were at the rim, were at or past the end of their phrase, or are new to the arm or the path. A tick moves no playhead without a pluck, except that a silent player loses their place. Every pluck but a rest is handed to the speaker once, with its seed's note and its player's instrument.
+- Also proved: every arm is due at a steady pace, adding or removing a player keeps the others, and forgetting a player's playhead doesn't move another's. The compiler checks that only the Back to the center button can call `rewind`.
 - Only tested: that the ticks keep coming at the tempo, that each button adds or removes the right player, and that a playhead keeps its place between them, as through a pause or a nudge. The tests listen to the page out to the rim and round again, in both rhythms.
 
 **On Visible stretch and Round the family, every seed played is in a stretch at that moment's angle.**
 
 - Proved: an arm's stretch is its longest run of neighbors, and the inner one on a tie. It has none only if no seed on it is a neighbor of the next.
-- Proved, of each tick that the page plays, and the flower as it is when that's sent: the seed is in a stretch, and is that stretch's first, or else a neighbor of the player's last, exactly the family's count beyond it. It's the next one outward just when that and the last are both in the stretch. Otherwise it's the first of the player's own stretch, or of the next one round.
+- Proved, of each tick that the page plays, and the flower as it is when that's sent: the seed is in a stretch, and is that stretch's first, or else a neighbor of the player's last, exactly the family's count beyond it. It's the next one outward just when that and the last are both in the phrase, which with Full is the whole stretch. Otherwise it's the first of the player's own stretch, or of the next one round.
 - Also proved: going round never falls silent, and takes the nearest arm that has a stretch, as `winding.arms_between` counts them. Regrouping keeps each path, and setting one path changes no other choice.
 - Only tested: that `arms_between` counts clockwise round the rim, which is compared with a plain model at drawn angles. So is that the page forgets a player's place as soon as their path or arm changes, in case it's changed back.
 - Not proved, but checked for all angles by slow/every_angle.stet: no two arms of a family meet the rim at one place, so going round reaches every stretch.
 
-**Neither the angle nor a path ever changes a seed's note.**
+**Every seed played is in its player's phrase at that moment, and the length never changes when notes are due.**
 
-- Proved: `garden.set_angle`, `turning.turn_to`, `turning.nudge` and `band.set_path` keep every seed's note. So does each step of a drift, `turning.creep`, also where it turns back. A planted melody repeats from the first seed to the last.
+- Proved, of each tick that the page plays, with the flower and the length as they are when that's sent: with 4, 6 or 8, the seed is among the first that many of its arm or stretch. A phrase is no shorter than that, unless the rim or the stretch's end comes first. The claims give those numbers themselves.
+- Also proved: who plucks on each tick doesn't depend on the length. All that's proved above holds for every length, and with Full no phrase is cut short, so there it says what it did before there were phrases.
+- Only tested: that the buttons and links set the length that they name, that choosing one keeps each player's place and the ticks' timing, and that the flower and the cards show just the phrase.
+
+**Neither the angle, a path nor the phrase length ever changes a seed's note.**
+
+- Proved: `garden.set_angle`, `turning.turn_to`, `turning.nudge`, `band.set_path` and `band.set_phrase_length` keep every seed's note. So does each step of a drift, `turning.creep`, also where it turns back. A planted melody repeats from the first seed to the last.
 - Checked by the compiler, for the whole page: the buttons, the field, the slider, the keys, a drag and the drift can turn the flower only through `set_angle`, and can't plant notes. Only the melody's controls and the loading of a link can do that. The drift can make a flower only in `creep`.
 - Where that stops: a new function in garden.stet that assigned a whole flower would need a claim of its own, if a handler or another task called it directly. So would one that put back a saved flower, if the drift called it outside `creep`. That a link is loaded only once, and that the picture shows each seed's note, is only tested.
 
@@ -93,9 +99,10 @@ Everything else is only tested: reading melodies and links, each note's pitch, t
 ## What the brief left open
 
 - The thin gold lines join the neighbors in the chosen family.
-- The flower and the card show the present angle's stretch, on the arm that was last heard. If a new angle leaves the last seed outside it, there's no playhead or lit note until the next note. If it leaves that arm no stretch, a player who goes round is shown on the one that they'll play next.
+- The flower and the card show the present phrase, on the arm that was last heard. If a new angle or length leaves the last seed outside it, there's no playhead or lit note until the next note. If an angle leaves that arm no stretch, a player who goes round is shown on the one that they'll play next.
 - A playhead names the note of the last seed that it reached. That's the sounding note, except in a pause, when it waits on its next seed and names that one.
-- On the two paths that follow stretches, a card keeps room for a whole arm's tune, so that no stretch changes its height.
+- On the two paths that follow stretches, a card keeps room for a whole arm's tune, or with 4, 6 or 8 for a phrase's, so that no stretch changes its height.
+- A card's tune stops where it would begin to repeat, in a phrase too. So a phrase of 8 on a melody of 7 notes has eight beads, and at most seven notes on its card.
 - When a family goes, its players move to the family with the closest count, each to the arm through the seed that it started from. Players who land on one arm share it, since where one goes doesn't depend on who else is playing. Turning back restores the choices.
 - The bass sounds a seed's note an octave lower, and the mandolin an octave higher. The angle never changes a player's instrument.
 - A family with more arms has fewer seeds on each, and plays them more slowly. "As it grew" keeps that in exact proportion for families of six or more, and "On the beat" rounds it to half beats.
@@ -111,7 +118,7 @@ It's all in site/src, with each file's tests beside it.
 
 | | |
 |-|-|
-| Rules, with no vars or views | notes, melody, angles, seeds, spirals, winding, arms, spans, sunflower, stretches, paths, ensemble, lineup, rhythms, performance, strings, twist, drawing |
+| Rules, with no vars or views | notes, melody, angles, seeds, spirals, winding, arms, spans, sunflower, stretches, phrases, paths, ensemble, lineup, rhythms, performance, strings, twist, drawing |
 | State | garden, turning, band, progress, playback, lights, pointing, sharing |
 | Sound | speaker (the port), web_audio |
 | Views | app, picture, petals, trails, playheads, transport, keyboard, keys, note_row, undoing and the four panels |
