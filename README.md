@@ -58,41 +58,52 @@ These always hold:
 
 ## The rules, and what's proved
 
+What's proved of playing is about the notes that the page sends to the speaker. The page counts time in *ticks*, 16 to a beat, and the proofs say what's sent on each tick, by the angle and phrase length at that moment. They rest on Stet's experimental model of pages.
+
+These gaps apply to all of the rules, and are only tested:
+
+- That each control and link does what it says, and that the flower and the cards show what's played.
+- That the ticks keep to the tempo. On a slow device, or in a drift near 1°, the music can stumble.
+- That players keep their places between ticks, as through a pause, a nudge or a new phrase length, and start afresh just when the rules above say so.
+
 **The spiral counts come from the seeds' actual neighbors at the current angle.** Counting from 0, seed *n* lies √(*n* + ½) from the center and *n* angles round, so the flower's radius is 20, and evenly packed seeds are about 1.9 apart. Two seeds are neighbors if they're at most 2.6 apart, and no third seed is nearer to both than they are to each other. There's a family of *n* arms if at least 12 pairs of neighbors were planted *n* apart, and those pairs number at least 2*n* or at least 60. So short spirals at the rim count, which is where people count a real sunflower's.
 
-- Proved: the flower's families are always exactly those, as worked out in floating point. The claims give these formulas and numbers themselves, and don't take them from the code.
-- Only tested: that the page shows those counts and draws the seeds in those places. The tests compare both with a plain model, after each way of changing the angle.
-- Not proved, but checked for all 179,001 angles by slow/every_angle.stet: every angle has a family.
+- Proved: the flower's families are always exactly those, as worked out in floating point.
+- Checked at all 179,001 angles by slow/every_angle.stet, but not proved: every angle has a family.
 
 **Within a family of thirteen arms, each arm plays seeds exactly thirteen apart.**
 
-- Proved, of each tick that the page plays: every player who's due plucks once, in a family that the flower has, unless they're on Visible stretch and have none. On Whole arm, the seed is exactly that family's count beyond the player's last one, or else it's the arm's first, if they were at the rim, were at or past the end of their phrase, or are new to the arm or the path. A tick moves no playhead without a pluck, except that a silent player loses their place. Every pluck but a rest is handed to the speaker once, with its seed's note and its player's instrument.
-- Also proved: every arm is due at a steady pace, adding or removing a player keeps the others, and forgetting a player's playhead doesn't move another's. The compiler checks that only the Back to the center button can call `rewind`.
-- Only tested: that the ticks keep coming at the tempo, that each button adds or removes the right player, and that a playhead keeps its place between them, as through a pause or a nudge. The tests listen to the page out to the rim and round again, in both rhythms.
+- Proved: every player is in a family that the flower has, and is due at a steady pace. Each time, they play one seed, unless they're on Visible stretch and their arm has none.
+- Proved: on Whole arm, that seed is exactly the family's count beyond their last. They go back to the arm's first seed only when their phrase is over, or when they start afresh.
+- Proved: each seed played is sent once, with its own note, on its player's instrument. A rest sends nothing.
 
 **On Visible stretch and Round the family, every seed played is in a stretch at that moment's angle.**
 
 - Proved: an arm's stretch is its longest run of neighbors, and the inner one on a tie. It has none only if no seed on it is a neighbor of the next.
-- Proved, of each tick that the page plays, and the flower as it is when that's sent: the seed is in a stretch, and is that stretch's first, or else a neighbor of the player's last, exactly the family's count beyond it. It's the next one outward just when that and the last are both in the phrase, which with Full is the whole stretch. Otherwise it's the first of the player's own stretch, or of the next one round.
-- Also proved: going round never falls silent, and takes the nearest arm that has a stretch, as `winding.arms_between` counts them. Regrouping keeps each path, and setting one path changes no other choice.
-- Only tested: that `arms_between` counts clockwise round the rim, which is compared with a plain model at drawn angles. So is that the page forgets a player's place as soon as their path or arm changes, in case it's changed back.
-- Not proved, but checked for all angles by slow/every_angle.stet: no two arms of a family meet the rim at one place, so going round reaches every stretch.
+- Proved: every seed played is in a stretch. Until the phrase is over, it's the next one outward, a neighbor of the last. Then it's the first of the player's own stretch, or of the next one round.
+- Proved: going round never runs out of seeds, and never passes over an arm that has a stretch, in the order that the page gives the arms. That this order is clockwise is only tested.
+- Checked at every angle, but not proved: no two arms of a family meet the rim at one place, so going round reaches every stretch.
 
-**Every seed played is in its player's phrase at that moment, and the length never changes when notes are due.**
+**Every seed played is in its player's phrase at that moment. The phrase length doesn't affect the timing.**
 
-- Proved, of each tick that the page plays, with the flower and the length as they are when that's sent: with 4, 6 or 8, the seed is among the first that many of its arm or stretch. A phrase is no shorter than that, unless the rim or the stretch's end comes first. The claims give those numbers themselves.
-- Also proved: who plucks on each tick doesn't depend on the length. All that's proved above holds for every length, and with Full no phrase is cut short, so there it says what it did before there were phrases.
-- Only tested: that the buttons and links set the length that they name, that choosing one keeps each player's place and the ticks' timing, and that the flower and the cards show just the phrase.
+- Proved: with 4, 6 or 8, the seed is among the first that many of its arm or stretch. A phrase is shorter only if the rim or the stretch's end comes first. With Full, it's the whole arm or stretch.
+- Proved: who plays on each tick doesn't depend on the length.
 
 **Neither the angle, a path nor the phrase length ever changes a seed's note.**
 
-- Proved: `garden.set_angle`, `turning.turn_to`, `turning.nudge`, `band.set_path` and `band.set_phrase_length` keep every seed's note. So does each step of a drift, `turning.creep`, also where it turns back. A planted melody repeats from the first seed to the last.
-- Checked by the compiler, for the whole page: the buttons, the field, the slider, the keys, a drag and the drift can turn the flower only through `set_angle`, and can't plant notes. Only the melody's controls and the loading of a link can do that. The drift can make a flower only in `creep`.
-- Where that stops: a new function in garden.stet that assigned a whole flower would need a claim of its own, if a handler or another task called it directly. So would one that put back a saved flower, if the drift called it outside `creep`. That a link is loaded only once, and that the picture shows each seed's note, is only tested.
+- Proved: setting any of them keeps every seed's note. So does each step of a drift, also where it turns back. A planted melody repeats from the first seed to the last.
+- Checked by the compiler: every way of changing the angle goes through that proved code. Only the melody's controls, and opening a link or reloading, can plant notes.
+- Where that stops: new code in garden.stet that replaced the whole flower, with a fresh one or a saved one, could get past these checks, and would need its own claim. That a link is loaded only once is only tested.
 
-It's also proved that players regroup into the closest family, and that the two rhythms space their notes, as described below. So is which way a family winds, though not that its button shows it. So is that a preset or Clear keeps the melody that it replaces, unless that's blank or a preset. Showing and storing those melodies is only tested. The claims about the page's own state rest on Stet's experimental model of pages.
+**Some smaller things are proved too.**
 
-Everything else is only tested: reading melodies and links, each note's pitch, the strings' tuning, undo and redo, and all that the page draws and its controls do.
+- Adding or removing a player, or changing one's path, leaves the others as they were chosen.
+- When a family goes, its players move to the one with the closest count, and keep their instruments and paths. That turning back restores their arms is only tested.
+- "As it grew" spaces notes in proportion to the family's count, for families of six or more. "On the beat" rounds that to half beats.
+- Which way a family winds is worked out as described above.
+- A preset or Clear keeps the text that was in the melody field, unless that's blank or a preset. If the field was empty or had a mistake, the melody that was still planted isn't kept. Showing and storing "Your melodies" is only tested, and the browser's Back button can lose them (see REVIEWS.md).
+
+Everything else is only tested, including reading melodies and links, each note's pitch, the strings' tuning, and undo and redo.
 
 **The sound itself is only tested.** The page tests listen through a fake speaker. test/real_speaker.py listens to the built page's Web Audio output in Chromium. It checks one note live, for its pitch. For the rest it steps the page's clock and renders the audio offline, so that a busy machine can't change the result. There it checks pitches to a tenth of a semitone, times to 2 ms, left and right, stalls, interruptions, and that six players in unison don't clip, in six loud pieces. Nothing checks the timbre, or the timing on a real device.
 
@@ -103,9 +114,9 @@ Everything else is only tested: reading melodies and links, each note's pitch, t
 - A playhead names the note of the last seed that it reached. That's the sounding note, except in a pause, when it waits on its next seed and names that one.
 - On the two paths that follow stretches, a card keeps room for a whole arm's tune, or with 4, 6 or 8 for a phrase's, so that no stretch changes its height.
 - A card's tune stops where it would begin to repeat, in a phrase too. So a phrase of 8 on a melody of 7 notes has eight beads, and at most seven notes on its card.
-- When a family goes, its players move to the family with the closest count, each to the arm through the seed that it started from. Players who land on one arm share it, since where one goes doesn't depend on who else is playing. Turning back restores the choices.
+- When a family goes, its players move to the family with the closest count, each to the arm through their old arm's innermost seed, even if their stretch began farther out. Players who land on one arm share it, since where one goes doesn't depend on who else is playing. Turning back restores the choices.
 - The bass sounds a seed's note an octave lower, and the mandolin an octave higher. The angle never changes a player's instrument.
-- A family with more arms has fewer seeds on each, and plays them more slowly. "As it grew" keeps that in exact proportion for families of six or more, and "On the beat" rounds it to half beats.
+- A family with more arms has fewer seeds on each, and usually plays them more slowly. "As it grew" keeps that in exact proportion for families of six or more, and "On the beat" rounds it to half beats. Smaller families are slowed so that their notes don't blur, which in "As it grew" leaves a family of 5 slower than one of 8.
 - The angle goes from 1° to 180° in thousandths of a degree. Wider angles are only mirror images. Setting it by hand stops a drift.
 - The address follows the piece within half a second, even during a drift. A reload keeps even the latest change, and the melody as it was typed, mistakes and all. Those are in the tab's storage, which goes when the tab is closed.
 - A link holds the arms that were chosen, and the families are measured when it's opened. So an old link follows today's rule, even where that moves a player.
