@@ -37,3 +37,36 @@ All of this was tried on the built page, in Chromium.
 3. **May a drift make the music stumble?** README.md says that nothing checks the timing on a real device. With a fresh page's players drifting from 1°, notes that should be 0.29 s apart were up to 0.37 s apart, and with six going round, 0.45 s. At Golden the time was exact, until the processor was slowed four times, which gave up to 0.41 s.
 4. **Should "As it grew" play a family of 5 more slowly than one of 8?** At 137.965°, their notes are 0.36 s and 0.29 s apart. It's deliberate, but README.md said that more arms always play more slowly.
 5. README.md's own question, on phrases in short stretches, is still open. With 8, a fresh page's harp plays phrases of only three or four seeds.
+
+## 2027-01-08, of commit 02a9b28
+
+This looked where the review above didn't. It's the same code, built and tried in Chromium, with phones emulated. That review's bugs and questions still stand.
+
+- **The picture held.** At 8,524 angles from 1° to 180°, the families matched a model written for this review. So did their winding, and the places of the seeds, beads and curves. Pointing named each of the 400 seeds and its note rightly, at three angles and window sizes.
+- **The live sound held.** No note was sent late from a cold start, even with six players on 32 different notes at 200 beats a minute. Ordinary pieces kept time for 100 seconds in a hidden tab. The music went on after the tab was frozen, or left and returned to. Nine minutes of play in a drift showed no leak.
+- **Nothing went wrong with** blocked storage, a browser without Web Audio, half-composed text from an input method, touch drags through a regrouping, a menu held open during play, six families on a small phone, or the focus after a button goes. The chosen buttons still show in high contrast.
+- **The two bugs** are small, and came from using one control just after another.
+
+### Bugs, worst first
+
+**1. After using a path menu, the W shortcut changes that player's path.**
+
+- Input: on a fresh page, press Play. Click the guitar's path menu, choose Round the family, and press W.
+- Right: the angle goes to 137.518°, and the paths stay. The page says "W wider", and that's what it does after a button, the tempo slider or the drift switch.
+- Seen: the angle stays at 137.508°. The guitar is switched to Whole arm, and its card says "Seeds 2, 23, 44 … 380". Just opening the menu and pressing Escape is enough to set this up. P and N do nothing then, so P doesn't pause.
+
+**2. During play, a playhead can name a note that isn't sounding.**
+
+- Input: open `/?melody=C+D+E+F+G+A+B&arms=sky.harp.1.55&tempo=200`. Press Play, and at once click the left end of the tempo slider.
+- Right: the playhead says C until the next note, B, is heard. README.md says that it names the sounding note, except in a pause.
+- Seen: it says B about two seconds before that's played, while the card still lights C. It's right again from the next note.
+- Also: without `&tempo=200`, press Play and then Meadow. The playhead and the card both show A3 until the next note, though the note that was played is C.
+
+### For the owner to decide
+
+1. **Should scrolling or zooming on a phone be able to change the piece?** At 390 by 844, an upward swipe that began on the angle's slider scrolled the page, and also took the angle from 137.508° to 64.330°. One on the tempo's slider took 104 to 58. That's how Chromium's sliders behave, but nothing brings the old value back. A pinch on the flower didn't zoom, and turned it to 136.697°.
+2. **Should the four cards fit 1280 by 800 with every preset?** The ticket asks for them there, and they fit on a fresh page. With Sakura the fourth ends at 916 pixels, and only its top edge shows. It ends at 842 with Twinkle, 817 with Scale or Lucas, and 926 on a fresh page with a touch screen. Play and Phrase stay in view.
+3. **How far may a tap on a seed slip?** At 390 by 844, a tap on seed 100 that moves 4 pixels chooses its arm. One that moves 5 chooses nothing, and turns the flower to 137.527°. This needs trying on a real phone.
+4. **Should opening a link set your own melody aside?** Paste `G F# Bb3` over the melody, and open `/?melody=C+D` in that tab. There's nothing under "Your melodies". README.md promises that only for a preset or Clear.
+5. **Should a reload keep the family that's shown?** Pick the family of 55, add its arm 3, and reload. The player is kept, but the flower and the arm buttons are back on 21.
+6. **May a very sparse piece slow down in a hidden tab?** `/?melody=C+-+-+-+-+-+-+-+-+-+-+-+-&arms=sky.harp.1.55&tempo=50` should play a note every 33.6 seconds. Hidden, its second came after 39, and there was no third in the next 80. A piece with gaps of 14 seconds kept time.
