@@ -1,5 +1,6 @@
 import test_tabs { BrowserTab, css, open_tab, wait }
 import ./listening { FakeSpeaker }
+import ./melody_panel { planted }
 import ./speaker { Speaker }
 import ./transport { phrase_choice }
 
@@ -94,6 +95,42 @@ test "if the tab's storage fills up, a reload still has what's in the address" {
   tab.set_storage_full(true)
   tab.click("Remove last")
   wait(1s)
+  tab.reload()
+  expect tab.value("Melody") == "C D"
+}
+
+fn set_aside(tab: BrowserTab, text: Str, preset: Str) {
+  tab.type("Melody", text)
+  tab.click(preset)
+}
+
+fn listed(tab: BrowserTab) -> List<Text> { tab.texts(css(".earlier button")) }
+
+// Back and Forward load the page afresh here. test/real_history.py tries pages that are kept alive.
+test "your melodies stay listed through Back, Forward and reloads" {
+  tab = open_tab("/")
+  tab.visit("/?melody=C+D")
+  set_aside(tab, "G F# Bb3 - E5", "Scale")
+  tab.back()
+  expect listed(tab) == ["G F# Bb3 - E5"]
+  set_aside(tab, "A B", "Twinkle")
+  for is_reload in [true, false, true] {
+    if is_reload { tab.reload() } else { tab.forward() }
+    expect listed(tab) == ["G F# Bb3 - E5", "A B"]
+  }
+}
+
+test "a reload after Back keeps the text that was left there" {
+  tab = open_tab("/")
+  tab.type("Melody", "")
+  tab.paste("Melody", "C D | E H G A")
+  wait(each(0s, 1s))
+  tab.visit("/?melody=C+D")
+  tab.back()
+  tab.reload()
+  expect tab.value("Melody") == "C D | E H G A" and planted(tab) == "A3 C D E G A G E – D C"
+  expect tab.has_text(css("#melody-advice"), "“H” isn't a note.")
+  tab.forward()
   tab.reload()
   expect tab.value("Melody") == "C D"
 }
