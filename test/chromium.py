@@ -92,7 +92,7 @@ class Tab:
         self.browser.call("Target.closeTarget", targetId=self.target)
 
 
-def chromium_command(profile):
+def chromium_command(profile, more_flags):
     names = [os.environ.get("CHROME"), os.environ.get("CHROME_PATH")]
     names += ["chromium", "chromium-browser", "google-chrome", "chrome-headless-shell"]
     program = next((name for name in names if name and shutil.which(name)), None)
@@ -100,6 +100,7 @@ def chromium_command(profile):
         raise RuntimeError("Chromium isn't on the PATH.")
     flags = ["--headless", "--remote-debugging-pipe", f"--user-data-dir={profile}", "--mute-audio"]
     flags += ["--window-size=1400,1000", "--disable-background-networking", "--no-proxy-server"]
+    flags += more_flags
     if os.environ.get("STET_NO_BROWSER_SANDBOX") == "1":
         flags.append("--no-sandbox")
 
@@ -108,13 +109,13 @@ def chromium_command(profile):
 
 
 @contextlib.contextmanager
-def browsing(site):
+def browsing(site, *flags):
     handler = functools.partial(QuietHandler, directory=site)
     with (
         http.server.ThreadingHTTPServer(("127.0.0.1", 0), handler) as server,
         tempfile.TemporaryDirectory(ignore_cleanup_errors=True) as profile,
         subprocess.Popen(
-            chromium_command(profile), stdin=subprocess.PIPE, stdout=subprocess.PIPE
+            chromium_command(profile, flags), stdin=subprocess.PIPE, stdout=subprocess.PIPE
         ) as process,
     ):
         threading.Thread(target=server.serve_forever, daemon=True).start()

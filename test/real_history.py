@@ -1,6 +1,7 @@
 #!/usr/bin/env -S python3 -B
 """Goes Back and Forward to pages that Chromium has kept alive, where a page test loads afresh."""
 import os
+import random
 import unittest
 
 import chromium
@@ -31,13 +32,10 @@ class Tab(chromium.Tab):
         self.leave("Page.reload")
 
     def go(self, steps):
-        """Goes Back or Forward, and says how the page arrived, or None if there's none there."""
+        """Goes Back or Forward, and says how the page arrived."""
         history = self.call("Page.getNavigationHistory")
-        index = history["currentIndex"] + steps
-
-        # The first entry is the blank page that the tab began with.
-        if 1 <= index < len(history["entries"]):
-            return self.leave("Page.navigateToHistoryEntry", entryId=history["entries"][index]["id"])
+        entry = history["entries"][history["currentIndex"] + steps]
+        return self.leave("Page.navigateToHistoryEntry", entryId=entry["id"])
 
     def paste(self, text):
         self.click("textarea")
@@ -53,6 +51,10 @@ class Tab(chromium.Tab):
     def planted(self):
         return " ".join(self.texts(".melody .notes li"))
 
+    def piece(self):
+        values = self.run("[...document.querySelectorAll('input, select')].map(it => it.value)")
+        return self.field(), self.planted(), values
+
     def melodies(self):
         return self.texts(".earlier button")
 
@@ -62,8 +64,8 @@ class RealHistory(unittest.TestCase):
     def setUpClass(cls):
         cls.browser = cls.enterClassContext(chromium.browsing(os.environ["SITE"]))
 
-    def open(self):
-        tab = Tab(self.browser)
+    def open(self, browser=None):
+        tab = Tab(browser or self.browser)
         self.addCleanup(tab.close)
         return tab
 
@@ -91,6 +93,44 @@ class RealHistory(unittest.TestCase):
         tab.go(1)
         tab.reload()
         self.assertEqual(tab.field(), "C D")
+
+    def test_any_walk_keeps_every_melody_and_each_page_as_it_was_left(self):
+        forgetful = self.enterContext(
+            chromium.browsing(os.environ["SITE"], "--disable-features=BackForwardCache")
+        )
+        for browser, arrival in ((self.browser, "kept"), (forgetful, "loaded")):
+            for seed in range(3):
+                with self.subTest(arrival=arrival, seed=seed):
+                    self.assertIn(arrival, self.walk(self.open(browser), random.Random(seed)))
+
+    def walk(self, tab, dice):
+        """Changes the piece and moves through the history by turns. Says how pages came back."""
+        melodies, pages, at, arrivals = [], [None], 0, set()
+        for turn in range(12):
+            # The text is new at each turn, and has a mistake at about half of them.
+            text = "C " * turn + dice.choice(["G", "H"])
+            change = dice.choice(["nothing", "paste", "set aside", "nudge"])
+            if change in ("paste", "set aside"):
+                tab.paste(text)
+            if change == "set aside":
+                tab.click(SCALE)
+                melodies.append(text)
+            if change == "nudge":
+                tab.click(".nudges button")
+            pages[at] = tab.piece()
+
+            steps = dice.choice([0, "link", *(n for n in (-2, -1, 1) if 0 <= at + n < len(pages))])
+            if steps == "link":
+                tab.visit(f"/?melody=D&tempo={100 + turn}")
+                self.assertEqual(tab.field(), "D")
+                pages[at + 1 :], at = [tab.piece()], at + 1
+            elif steps == 0:
+                tab.reload()
+            else:
+                arrivals.add(tab.go(steps))
+                at += steps
+            self.assertEqual((tab.melodies(), tab.piece()), (melodies, pages[at]), f"turn {turn}")
+        return arrivals
 
 
 if __name__ == "__main__":

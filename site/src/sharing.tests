@@ -135,6 +135,34 @@ test "a reload after Back keeps the text that was left there" {
   expect tab.value("Melody") == "C D"
 }
 
+test "two pages with one address each keep their own text" {
+  tab = open_tab("/")
+  var addresses = List<Text>()
+  for text in ["H", "X"] {
+    tab.visit("/?melody=C")
+    tab.type("Melody", text)
+    wait(1s)
+    addresses.push(tab.address())
+  }
+
+  expect addresses[0] == addresses[1]
+  tab.back()
+  tab.reload()
+  expect tab.value("Melody") == "H"
+  tab.forward()
+  expect tab.value("Melody") == "X"
+}
+
+test "your melodies outlast the tab's storage filling up" {
+  tab = open_tab("/")
+  set_aside(tab, "C D", "Scale")
+  tab.set_storage_full(true)
+  tab.click("Twinkle")
+  wait(1s)
+  tab.reload()
+  expect listed(tab) == ["C D"]
+}
+
 type Step =
   | write(Text)
   | add_note
