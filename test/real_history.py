@@ -94,6 +94,23 @@ class RealHistory(unittest.TestCase):
         tab.reload()
         self.assertEqual(tab.field(), "C D")
 
+    def test_a_reload_keeps_the_piece_though_the_address_changes_while_it_loads(self):
+        tab = self.open()
+        tab.call("Network.enable")
+        speeds = {"downloadThroughput": -1, "uploadThroughput": -1}
+        tab.call("Network.emulateNetworkConditions", offline=False, latency=1000, **speeds)
+        tab.paste("G A")
+        tab.reload()
+        self.assertEqual(tab.field(), "G A")
+
+    def test_a_link_that_takes_a_pages_place_in_the_history_shows_its_own_piece(self):
+        tab = self.open()
+        tab.visit("/?melody=C+D")
+        tab.leave("Runtime.evaluate", expression="location.replace('/')")
+        self.assertEqual(tab.planted(), MEADOW)
+        tab.reload()
+        self.assertEqual(tab.planted(), MEADOW)
+
     def test_any_walk_keeps_every_melody_and_each_page_as_it_was_left(self):
         forgetful = self.enterContext(
             chromium.browsing(os.environ["SITE"], "--disable-features=BackForwardCache")
