@@ -14,7 +14,7 @@ It's written in Stet, whose pages are experimental. It has only been tried in Ch
 
     stet run --watch     # serves it on port 8080, and needs Node 22.15 or later
     stet test            # runs the tests, some of them in Chromium
-    stet test --scripts  # also tries the real sound and mouse, and needs Python 3.11 or later
+    stet test --scripts  # also tries the real sound, mouse and history, and needs Python 3.11 or later
     stet prove           # proves the claims
     stet release         # writes the site to site/dist
 
@@ -101,7 +101,8 @@ These gaps apply to all of the rules, and are only tested:
 - When a family goes, its players move to the one with the closest count, and keep their instruments and paths. That turning back restores their arms is only tested.
 - "As it grew" spaces notes in proportion to the family's count, for families of six or more. "On the beat" rounds that to half beats.
 - Which way a family winds is worked out as described above.
-- A preset or Clear keeps the text that was in the melody field, unless that's blank or a preset. If the field was empty or had a mistake, the melody that was still planted isn't kept. Showing and storing "Your melodies" is only tested, and the browser's Back button can lose them (see REVIEWS.md).
+- A preset or Clear keeps the text that was in the melody field, unless that's blank or a preset. If the field was empty or had a mistake, the melody that was still planted isn't kept.
+- When the page stores "Your melodies", it leaves out none that it has listed, or that it read from the tab's storage just before. That reading, showing them, and storing them at the right times are only tested.
 
 Everything else is only tested, including reading melodies and links, each note's pitch, the strings' tuning, and undo and redo.
 
@@ -118,7 +119,8 @@ Everything else is only tested, including reading melodies and links, each note'
 - The bass sounds a seed's note an octave lower, and the mandolin an octave higher. The angle never changes a player's instrument.
 - A family with more arms has fewer seeds on each, and usually plays them more slowly. "As it grew" keeps that in exact proportion for families of six or more, and "On the beat" rounds it to half beats. Smaller families are slowed so that their notes don't blur, which in "As it grew" leaves a family of 5 slower than one of 8.
 - The angle goes from 1° to 180° in thousandths of a degree. Wider angles are only mirror images. Setting it by hand stops a drift.
-- The address follows the piece within half a second, even during a drift. A reload keeps even the latest change, and the melody as it was typed, mistakes and all. Those are in the tab's storage, which goes when the tab is closed.
+- The address follows the piece within half a second, even during a drift. A reload keeps even the latest change, and the melody as it was typed, mistakes and all. Back and Forward find each page as it was left. Those are in the tab's storage, which goes when the tab is closed. In an older browser, without the Navigation API, a page that Back has to load afresh has only what's in its address.
+- "Your melodies" are one list for the whole tab, through any Back, Forward, link or reload. If the browser's storage is blocked or full, a melody that's set aside then lasts only as long as its page.
 - A link holds the arms that were chosen, and the families are measured when it's opened. So an old link follows today's rule, even where that moves a player.
 - While the melody has a mistake in it, the last one that could be read stays planted.
 - Undo and redo in the melody field are for typing. Once a button has changed the melody, they do nothing until there's more typing, and then go back only as far as that button's melody. They never give a text that the field hasn't held. If the browser's own step would, as Chromium's can after a line break at the end, it does nothing, and the browser's other steps may be lost. The angle's field is kept from such texts too.
@@ -130,7 +132,7 @@ It's all in site/src, with each file's tests beside it.
 | | |
 |-|-|
 | Rules, with no vars or views | notes, melody, angles, seeds, spirals, winding, arms, spans, sunflower, stretches, phrases, paths, ensemble, lineup, rhythms, performance, strings, twist, drawing |
-| State | garden, turning, band, progress, playback, lights, pointing, sharing |
+| State | garden, turning, band, progress, playback, lights, pointing, sharing, shelf |
 | Sound | speaker (the port), web_audio |
 | Views | app, picture, petals, trails, playheads, transport, keyboard, keys, note_row, undoing and the four panels |
 

@@ -23,7 +23,14 @@ class Tab(chromium.Tab):
     def leave(self, method, **params):
         self.run("delete window.arrival")
         self.call(method, **params)
-        return self.wait_for("document.querySelector('main') && window.arrival")
+        for _ in range(3):
+            try:
+                return self.wait_for("document.querySelector('main') && window.arrival")
+            except RuntimeError as error:
+                # The old page may go before it has answered.
+                if "navigated or closed" not in str(error):
+                    raise
+        raise RuntimeError("The tab has closed.")
 
     def visit(self, address):
         self.leave("Page.navigate", url=self.browser.origin + address)

@@ -13,6 +13,7 @@ import ./performance { Performance }
 import ./playback
 import ./picture { Caption, Picture }
 import ./progress
+import ./shelf
 import ./spiral_panel { SpiralPanel }
 import ./sunflower { Sunflower }
 
@@ -34,6 +35,9 @@ claim never uses Speaker.play except [playback.send, playback.audition]
 
 // No change of angle, melody, players or phrase length sends everyone back to the center.
 claim never uses progress.rewind except [RewindButton]
+
+// "Your melodies" are stored only by share, which claims that it leaves none out.
+claim never uses shelf.store except [shelf.share]
 
 view Page() {
   <main class="dark" on.keydown={keys.press(event)}>

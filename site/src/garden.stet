@@ -66,8 +66,15 @@ pub fn replace_melody(text: Str) {
   write_melody(text)
 }
 
-pub fn set_aside(take text: Text) {
+fn set_aside(take text: Text) {
   if not @earlier_melodies.has(text) { @earlier_melodies.push(text) }
+}
+
+pub fn set_aside_all(texts: [Text]) {
+  claim every text in texts { @earlier_melodies.has(text) }
+  claim every earlier in old @earlier_melodies { @earlier_melodies.has(earlier) }
+
+  for text in texts { set_aside(text) }
 }
 
 pub fn add_note(note: Note) { write_melody(melody.with_note(@melody_text, note)) }

@@ -19,11 +19,15 @@ import ./turning
 data Piece { tune: Text, angle: Text, arms: Text, tempo: Text, rhythm: Text, phrase: Text = "" }
 Piece is Json
 
-// All that had been made while the tab was at this address.
-data Visit { address: Text, piece: Piece, melody_text: Text, earlier_melodies: List<Text> }
+// All that had been made at one step of the tab's history.
+data Visit { address: Text, piece: Piece, melody_text: Text }
 Visit is Json
 
-const visit_key = "visit"
+// An earlier version kept one visit for the whole tab, which had these fields among its own.
+data OldVisit { address: Text, earlier_melodies: List<Text> }
+OldVisit is Json
+
+const old_visit_key = "visit"
 
 live piece = Piece {
   tune: melody.typed(garden.flower.melody),
@@ -34,12 +38,7 @@ live piece = Piece {
   phrase: band.phrase_length.word(),
 }
 
-live visit = Visit {
-  address: router.url,
-  piece: @piece,
-  melody_text: garden.melody_text,
-  earlier_melodies: garden.earlier_melodies,
-}
+live visit = Visit { address: router.url, piece: @piece, melody_text: garden.melody_text }
 
 var is_loaded = false
 
@@ -74,12 +73,42 @@ fn open(given: Piece) {
   }
 }
 
-fn last_visit() -> Visit? { json.try_decode<Visit>(try Storage.get(:session, visit_key)) }
+// Each step in the tab's history has its own visit, if the browser can tell the steps apart.
+fn visit_key() -> Text {
+  entry = if window.supports("navigation") { window.navigation.current_entry } else { none }
+  "visit:{entry?.key else ""}"
+}
+
+// Whether this page came by a reload, Back or Forward. The address can't tell, since it may have
+// changed while the page was loading.
+fn is_return() -> Bool {
+  window.supports("navigation")
+    and window.navigation.activation?.navigation_type is some(:reload | :traverse)
+}
+
+fn last_visit() -> Visit? {
+  json.try_decode<Visit>(try Storage.get(:session, visit_key()))
+}
+
+fn store_visit() {
+  // If there's no room, the address is better than a stale visit.
+  if not Storage.set(:session, visit_key(), json.encode(@visit)) {
+    _ = Storage.set(:session, visit_key(), none)
+  }
+}
+
+fn adopt_old_visit() {
+  text = Storage.get(:session, old_visit_key) else return
+  found = json.try_decode<OldVisit>(text) else return
+  _ = Storage.set(:session, old_visit_key, none)
+  garden.set_aside_all(found.earlier_melodies)
+  if found.address == router.url { _ = Storage.set(:session, visit_key(), text) }
+}
 
 fn load() {
+  adopt_old_visit()
   last = last_visit() else return open(piece_in_address())
-  for text in last.earlier_melodies { garden.set_aside(text) }
-  if last.address == router.url {
+  if last.address == router.url or is_return() {
     open(last.piece)
     garden.write_melody(last.melody_text)
   } else {
@@ -93,15 +122,20 @@ task keep_piece {
   if not @is_loaded {
     @is_loaded = true
     load()
+    store_visit()
     return
   }
 
-  // If there's no room, the address is better than a stale visit.
-  if not Storage.set(:session, visit_key, json.encode(@visit)) {
-    _ = Storage.set(:session, visit_key, none)
-  }
-
+  store_visit()
   update_address_soon()
+}
+
+// Back or Forward can show a page without loading it, and what's stored may then be another's.
+task keep_piece_on_return {
+  loop {
+    await Window.wait_for(["pageshow", "popstate"])
+    store_visit()
+  }
 }
 
 // Browsers limit how often an address may change. This can't wait for the piece to settle, since a

@@ -259,3 +259,15 @@ test "a visit that was stored before there were phrases still opens" {
   expect tab.value("Melody") == "C D H" and tab.value("Tempo") == "72"
   expect phrase_choice(tab) == ["Full"]
 }
+
+test "the one visit that a tab used to have gives its melodies to any link, and its piece to none" {
+  tab = open_tab("/")
+  stored = `{"tune":"C D","angle":"137.508","arms":"","tempo":"72","rhythm":"free"}`
+  rest = `"melody_text":"C D H","earlier_melodies":["G A","B"]`
+  tab.store(:session, "visit", "\{\"address\":\"/\",\"piece\":{stored},{rest}}")
+  tab.visit("/?melody=E")
+  expect tab.value("Melody") == "E" and listed(tab) == ["G A", "B"]
+  set_aside(tab, "F", "Scale")
+  tab.reload()
+  expect listed(tab) == ["G A", "B", "F"]
+}
