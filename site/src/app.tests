@@ -1,4 +1,4 @@
-import test_tabs { css, open_tab, wait }
+import test_tabs { BrowserTab, css, open_tab, wait }
 import ./listening { FakeSpeaker, chromatic }
 import ./speaker { Speaker }
 
@@ -22,6 +22,20 @@ test "the first four cards, Play and the phrase choice fit a window of 1280 by 8
   expect tab.bounding_box(css("main")).y == 0.0  // The click didn't have to scroll.
   cards = tab.bounding_boxes(css(".part"))
   expect cards.size == 4 and cards.all(card => card.y + card.height <= 800.0)
+}
+
+fn are_controls_in_view(tab: BrowserTab, height: Int) -> Bool {
+  boxes = tab.bounding_boxes(css(".transport button, .transport input"))
+  boxes.size == 9 and boxes.all(box => box.y >= 0.0 and box.y + box.height <= F64(height))
+}
+
+test "in a low window, the playing controls are in view before 200 pixels of scrolling" {
+  set_time_limit(120s)
+  (width, height) = each((667, 375), (844, 390), (915, 412), (932, 430), (1280, 450))
+  tab = open_tab("/")
+  tab.resize(width, height)
+  tab.scroll_by(css("h1"), 0.0, 199.0)
+  expect tab.bounding_box(css("main")).y == -199.0 and are_controls_in_view(tab, height)
 }
 
 test "the piano keys stay put while the melody grows" {
