@@ -1,4 +1,4 @@
-import test_tabs { BrowserTab, css, open_tab, wait }
+import test_tabs { BrowserTab, css, open_blank_tab, open_tab, wait }
 import ./listening { FakeSpeaker, chromatic }
 import ./speaker { Speaker }
 
@@ -36,6 +36,29 @@ test "in a low window, the playing controls are in view before 200 pixels of scr
   tab.resize(width, height)
   tab.scroll_by(css("h1"), 0.0, 199.0)
   expect tab.bounding_box(css("main")).y == -199.0 and are_controls_in_view(tab, height)
+}
+
+// The widths lie on both sides of each change of layout. A touch screen has taller controls.
+test "at any size, the playing controls are just below the flower, and no scrolling holds them back" {
+  set_time_limit(120s)
+  tab = open_blank_tab()
+  if each(false, true) { tab.add_touch_screen() }
+  tab.visit("/")
+  width = each(320, 799, 800, 1151, 1152, 1920)
+  for height in [280, 390, 480, 600, 900] {
+    tab.resize(width, height)
+    (flower, controls) = (tab.bounding_box(css(".picture")), tab.bounding_box(css(".transport")))
+    expect 0.0 <= controls.y - (flower.y + flower.height) <= 64.0
+    hidden = max(0.0, controls.y + controls.height - F64(height)).ceil()
+    if hidden > 0.0 { tab.scroll_by(css("h1"), 0.0, hidden) }
+    expect are_controls_in_view(tab, height)
+
+    // Beside the panels, they stay in view to the end of the page.
+    tab.scroll_by(css(".play"), 0.0, 5000.0)
+    expect width < 800 or are_controls_in_view(tab, height)
+    tab.scroll_by(css("main"), 0.0, -5000.0)
+    expect tab.bounding_box(css("main")).y == 0.0
+  }
 }
 
 test "the piano keys stay put while the melody grows" {
