@@ -110,6 +110,7 @@ Everything else is only tested, including reading melodies and links, each note'
 
 ## What the brief left open
 
+- At any window size, the playing controls show with the flower, or just below it as soon as the page scrolls.
 - The thin gold lines join the neighbors in the chosen family.
 - The flower and the card show the present phrase, on the arm that was last heard. If a new angle or length leaves the last seed outside it, there's no playhead or lit note until the next note. If an angle leaves that arm no stretch, a player who goes round is shown on the one that they'll play next.
 - A playhead names the note of the last seed that it reached. That's the sounding note, except in a pause, when it waits on its next seed and names that one.

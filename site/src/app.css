@@ -40,11 +40,12 @@ header p {
     padding: 1.25rem 1.5rem;
   }
 
+  /* It's held by its foot, so in a window that's too low it scrolls until the controls show. */
   .stage {
     grid-area: 1 / 2 / -1;
     position: sticky;
-    top: 1.25rem;
-    align-self: start;
+    bottom: 1.25rem;
+    align-self: end;
     min-height: calc(100dvh - 2.5rem);
   }
 }
