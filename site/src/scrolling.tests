@@ -66,3 +66,30 @@ test "a tap or a sideways drag still sets a slider, even after a swipe" {
   expect tab.value(angle_field) == "180.000°"
   expect not swipe(tab, "Tempo", [(100.0, 0.0)]) and tab.is_visible("200 beats a minute")
 }
+
+// The browser both scrolls and slides for one that's exactly diagonal.
+const scrolls: List<List<(F64, F64)>> = [
+  [(0.0, -64.0)],
+  [(24.0, 64.0)],
+  [(64.0, -64.0)],
+  [(12.0, 0.0), (12.0, -64.0)],
+  [(0.0, -32.0), (96.0, -48.0)],
+]
+
+test "wherever a scroll begins and however it bends, the page is the same during it and after" {
+  set_time_limit(120s)
+  tab = open_phone()
+  fields: List<Text> = ["Tempo", "Melody", angle_field, angle_slider, "Let it drift"]
+  expect tab.count(css("input, textarea")) == fields.size
+  others: List<Text> = ["Scale", "Add C4", "Lucas", "Path for arm 1 of 8", "Remove arm 1 of 8"]
+  before = tab.screen()
+  path = scrolls[each(0..scrolls.size)]
+  for control in others + fields {
+    // The wheel brings it to the middle of the window, so there's room to swipe either way.
+    tab.hover(control)
+    tab.scroll_by(control, 0.0, tab.bounding_box(control).y - 400.0)
+    expect touch(tab, control, path) and tab.screen() == before
+    tab.finger_up()
+    expect tab.screen() == before
+  }
+}
