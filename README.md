@@ -120,6 +120,7 @@ Everything else is only tested, including reading melodies and links, each note'
 - The bass sounds a seed's note an octave lower, and the mandolin an octave higher. The angle never changes a player's instrument.
 - A family with more arms has fewer seeds on each, and usually plays them more slowly. "As it grew" keeps that in exact proportion for families of six or more, and "On the beat" rounds it to half beats. Smaller families are slowed so that their notes don't blur, which in "As it grew" leaves a family of 5 slower than one of 8.
 - The angle goes from 1° to 180° in thousandths of a degree. Wider angles are only mirror images. Setting it by hand stops a drift.
+- Scrolling never changes the piece. A finger sets a slider when it lifts, or once it has gone 16 pixels sideways, and not at all if it scrolls the page.
 - The address follows the piece within half a second, even during a drift. A reload keeps even the latest change, and the melody as it was typed, mistakes and all. Back and Forward find each page as it was left. Those are in the tab's storage, which goes when the tab is closed. In an older browser, without the Navigation API, a page that Back has to load afresh has only what's in its address.
 - "Your melodies" are one list for the whole tab, through any Back, Forward, link or reload. If the browser's storage is blocked or full, a melody that's set aside then lasts only as long as its page.
 - A link holds the arms that were chosen, and the families are measured when it's opened. So an old link follows today's rule, even where that moves a player.
@@ -135,6 +136,6 @@ It's all in site/src, with each file's tests beside it.
 | Rules, with no vars or views | notes, melody, angles, seeds, spirals, winding, arms, spans, sunflower, stretches, phrases, paths, ensemble, lineup, rhythms, performance, strings, twist, drawing |
 | State | garden, turning, band, progress, playback, lights, pointing, sharing, shelf |
 | Sound | speaker (the port), web_audio |
-| Views | app, picture, petals, trails, playheads, transport, keyboard, keys, note_row, undoing and the four panels |
+| Views | app, picture, petals, trails, playheads, transport, slider, keyboard, keys, note_row, undoing and the four panels |
 
 The page uses Stet's look, icons, toasts, tooltips and shortcuts. It leaves out extra/zoomable, since the whole flower is always in view, and a drag on it changes the angle.

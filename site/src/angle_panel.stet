@@ -2,6 +2,7 @@
 import widgets/toasts
 import ./angles { Landmark }
 import ./garden
+import ./slider { Slider }
 import ./turning
 import ./undoing
 
@@ -20,14 +21,12 @@ pub view AnglePanel() {
       <Nudge change={10} label="+0.01"/>
       <Nudge change={100} label="+0.1"/>
     </div>
-    <input
-      type="range"
+    <Slider
+      setting={:angle}
       aria-label="Sweep the angle"
       aria-valuetext="{angles.typed(@angle)} degrees"
       min={angles.narrowest}
       max={angles.widest}
-      value={@angle}
-      on.input={turning.turn_to(value)}
     />
     <div class="choices" role="group" aria-label="Angles to try">
       for landmark in Landmark.all {

@@ -20,6 +20,9 @@ fn top(tab: BrowserTab) -> F64 { tab.bounding_box(css("main")).y }
 // Puts a finger a third of the way along a control, and moves it through points that are measured
 // from there. Says whether the page scrolled.
 fn touch(tab: BrowserTab, control: Str, path: [(F64, F64)]) -> Bool {
+  // The wheel brings it to the middle of the window, so there's room to swipe either way.
+  tab.hover(control)
+  tab.scroll_by(control, 0.0, tab.bounding_box(control).y - 400.0)
   box = tab.bounding_box(control)
   (x, y) = (box.width / 3.0, box.height / 2.0)
   tab.finger_down(control, x, y)
@@ -81,13 +84,16 @@ test "wherever a scroll begins and however it bends, the page is the same during
   tab = open_phone()
   fields: List<Text> = ["Tempo", "Melody", angle_field, angle_slider, "Let it drift"]
   expect tab.count(css("input, textarea")) == fields.size
-  others: List<Text> = ["Scale", "Add C4", "Lucas", "Path for arm 1 of 8", "Remove arm 1 of 8"]
+  others: List<Text> = [
+    "Scale",
+    "Add C4",
+    "Lucas",
+    "Path for arm 1 of 8",
+    css(".arms button:first-child"),
+  ]
   before = tab.screen()
   path = scrolls[each(0..scrolls.size)]
   for control in others + fields {
-    // The wheel brings it to the middle of the window, so there's room to swipe either way.
-    tab.hover(control)
-    tab.scroll_by(control, 0.0, tab.bounding_box(control).y - 400.0)
     expect touch(tab, control, path) and tab.screen() == before
     tab.finger_up()
     expect tab.screen() == before

@@ -4,6 +4,7 @@ import ./band
 import ./phrases { PhraseLength }
 import ./playback
 import ./rhythms { Rhythm }
+import ./slider { Slider }
 
 pub view Transport() {
   <div class="transport">
@@ -19,14 +20,7 @@ pub view Transport() {
     </div>
     <div class="tempo">
       <span class="hint">"{playback.tempo} beats a minute"</span>
-      <input
-        type="range"
-        aria-label="Tempo"
-        min={rhythms.slowest}
-        max={rhythms.fastest}
-        value={playback.tempo}
-        on.input={playback.set_tempo(value)}
-      />
+      <Slider setting={:tempo} aria-label="Tempo" min={rhythms.slowest} max={rhythms.fastest}/>
     </div>
     <div class="manner"><RhythmChoice/><PhraseChoice/></div>
   </div>
