@@ -27,3 +27,36 @@ test "tabbing through every control changes nothing" {
   while not tab.is_focused("Remove arm 12 of 34") { tab.press("tab") }
   expect tab.screen() == before
 }
+
+const angle_field = "Angle in degrees"
+const path_menu = "Path for arm 2 of 21"
+const instrument_menu = "Instrument for arm 2 of 21"
+
+test "the shortcuts work on a closed menu, and leave its choice alone" {
+  set_time_limit(120s)
+  tab = open_tab("/")
+  tab.click("Play")
+  tab.type(path_menu, "Round the family")
+  menu = each(path_menu, instrument_menu)
+  tab.press_in(menu, "w")
+  expect tab.value(angle_field) == "137.518°"
+  tab.press("n")
+  expect tab.value(angle_field) == "137.508°"
+  tab.press("p")
+  expect tab.is_visible("Play") and tab.is_focused(menu)
+  expect tab.value(path_menu) == "round" and tab.value(instrument_menu) == "guitar"
+}
+
+test "the arrows and other letters still work a menu, and a w still goes in a text field" {
+  set_time_limit(120s)
+  tab = open_tab("/")
+  for (key, path) in [("down", "round"), ("up", "stretch"), ("up", "whole"), ("r", "round")] {
+    tab.press_in(path_menu, key)
+    expect tab.value(path_menu) == path
+  }
+
+  for field in ["Melody", angle_field] {
+    tab.type(field, "w")
+    expect tab.value(field) == "w" and tab.value("Sweep the angle") == "137508"
+  }
+}
