@@ -60,3 +60,23 @@ test "the arrows and other letters still work a menu, and a w still goes in a te
     expect tab.value(field) == "w" and tab.value("Sweep the angle") == "137508"
   }
 }
+
+test "on each kind of control that takes no text, a shortcut does what the page says and no more" {
+  set_time_limit(120s)
+  tab = open_tab("/?arms=sky.guitar.2.21.round")
+  var screens = List<Text>()
+  for key in ["p", "w", "n", "p"] {
+    tab.press(key)
+    screens.push(tab.screen())
+  }
+
+  expect screens[1].contains("137.518°") and screens[2].contains("[Pause]")
+  expect screens[3].contains("137.508°") and screens[3].contains("[Play]")
+  tab.focus(each("Add C4", "Tempo", "Sweep the angle", "Let it drift", instrument_menu, path_menu))
+
+  // The page shows its keys as capitals, so someone may hold Shift. That does nothing.
+  for (key, screen) in [("shift+w", 3), ("p", 0), ("w", 1), ("n", 2), ("p", 3)] {
+    tab.press(key)
+    expect tab.screen() == screens[screen]
+  }
+}
