@@ -121,6 +121,7 @@ Everything else is only tested, including reading melodies and links, each note'
 - A family with more arms has fewer seeds on each, and usually plays them more slowly. "As it grew" keeps that in exact proportion for families of six or more, and "On the beat" rounds it to half beats. Smaller families are slowed so that their notes don't blur, which in "As it grew" leaves a family of 5 slower than one of 8.
 - The angle goes from 1° to 180° in thousandths of a degree. Wider angles are only mirror images. Setting it by hand stops a drift.
 - Scrolling never changes the piece. A finger sets a slider when it lifts, or once it has gone 16 pixels sideways, and not at all if it scrolls the page.
+- P, N and W do only what the page says, wherever the focus is, except in the two text fields and in an open menu. A closed menu keeps its arrows and its other letters.
 - The address follows the piece within half a second, even during a drift. A reload keeps even the latest change, and the melody as it was typed, mistakes and all. Back and Forward find each page as it was left. Those are in the tab's storage, which goes when the tab is closed. In an older browser, without the Navigation API, a page that Back has to load afresh has only what's in its address.
 - "Your melodies" are one list for the whole tab, through any Back, Forward, link or reload. If the browser's storage is blocked or full, a melody that's set aside then lasts only as long as its page.
 - A link holds the arms that were chosen, and the families are measured when it's opened. So an old link follows today's rule, even where that moves a player.

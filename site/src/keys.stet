@@ -1,4 +1,5 @@
 // Keyboard shortcuts. They leave Space and the arrows to whichever control has the focus.
+import browser
 import widgets/shortcuts { Command }
 import ./playback
 import ./turning
@@ -14,12 +15,23 @@ const commands = [
 var listener = shortcuts.Listener()
 
 pub fn press(event: KeyEvent) {
-  shortcut = @listener.press(event, commands) else return
+  // A menu counts as a text field, since a letter picks the option that begins with it. A
+  // shortcut's letter mustn't, even with Shift.
+  is_menu = is_on_menu(event)
+  unshifted = shortcuts.keys_of(KeyEvent { ..event, shift: false })
+  if is_menu and commands.any(command => command.keys == unshifted) { event.prevent_default() }
+
+  key = KeyEvent { ..event, in_text_field: event.in_text_field and not is_menu }
+  shortcut = @listener.press(key, commands) else return
   match shortcut {
     :play => if not event.repeat { playback.play_or_pause() }
     :narrower => turning.nudge(-10)
     :wider => turning.nudge(10)
   }
+}
+
+fn is_on_menu(event: KeyEvent) -> Bool {
+  browser.event_of(event.handle)?.target?.as<browser.HTMLSelectElement>() is not none
 }
 
 pub view Legend() {
