@@ -1,4 +1,5 @@
-import test_tabs { css, open_tab, wait }
+import test_tabs { BrowserTab, css, open_tab, wait }
+import ./seeds
 
 with test_tabs
 
@@ -74,4 +75,52 @@ test "pointing at a seed previews its whole arm, whatever the phrase length" {
   tab.point_at(css(".head"), seed_101.x, seed_101.y)
   expect tab.count(css(".trail .bead")) == 4 and tab.count(css(".preview .bead")) == 19
   expect tab.attribute(css(".preview .curve"), "d") == curve
+}
+
+const angle_field = "Angle in degrees"
+
+type Hand = mouse | finger
+
+fn take_hold(tab: BrowserTab, hand: Hand) {
+  match hand {
+    :mouse => {
+      tab.point_at(css(".head"), 19.0, 0.0)
+      tab.pointer_down()
+    }
+    :finger => tab.finger_down(css(".head"), 19.0, 0.0)
+  }
+}
+
+// The seed in hand is about the 361st, so 24° adds 0.066° to the angle.
+fn drag_to(tab: BrowserTab, hand: Hand, degrees: F64) {
+  Point { x, y } = seeds.polar(19.0, degrees)
+  match hand {
+    :mouse => tab.point_at(css(".head"), x, y)
+    :finger => tab.finger_move(css(".head"), x, y)
+  }
+}
+
+fn let_go(tab: BrowserTab, hand: Hand) {
+  match hand {
+    :mouse => tab.pointer_up()
+    :finger => tab.finger_up()
+  }
+}
+
+test "a press on the flower enters what was typed, and the drag goes on from there" {
+  set_time_limit(120s)
+  (typed, pressed, dragged, warnings) =
+    each(("99.5", "99.500°", "99.566°", 0), ("abc", "137.508°", "137.574°", 1))
+  hand = each(Hand.mouse, Hand.finger)
+  tab = open_tab("/")
+  tab.type(angle_field, typed)
+  take_hold(tab, hand)
+  expect tab.value(angle_field) == pressed
+  drag_to(tab, hand, 24.0)
+  let_go(tab, hand)
+  expect tab.value(angle_field) == dragged
+  tab.tap("Play")
+  expect tab.value(angle_field) == dragged
+  expect "{tab.value("Sweep the angle")}°" == dragged.replace(".", "")
+  expect tab.count(css(".toast"), showing: "Enter an angle from 1° to 180°.") == warnings
 }
