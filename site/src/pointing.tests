@@ -124,3 +124,68 @@ test "a press on the flower enters what was typed, and the drag goes on from the
   expect "{tab.value("Sweep the angle")}°" == dragged.replace(".", "")
   expect tab.count(css(".toast"), showing: "Enter an angle from 1° to 180°.") == warnings
 }
+
+fn shown_angle(tab: BrowserTab) -> Int {
+  tab.value("Sweep the angle").to_int() else panic("a slider holds a number")
+}
+
+type Meanwhile = drift | key_before_moving | key_while_moving
+
+test "whatever else turns the flower while it's held, each move goes on from the angle that's shown" {
+  set_time_limit(120s)
+  meanwhile = Meanwhile.all[each(0..Meanwhile.all.size)]
+  hand = each(Hand.mouse, Hand.finger)
+  tab = open_tab("/")
+  tab.set_frame_rate(4)
+  if meanwhile is :drift { tab.click("Let it drift") }
+  take_hold(tab, hand)
+  if meanwhile is :key_while_moving { drag_to(tab, hand, 24.0) }
+  held = shown_angle(tab)
+  if meanwhile is :drift { wait(1s) } else { tab.press("w") }
+  before = shown_angle(tab)
+  expect before > held
+
+  // Twice 0.0665° rounds to 0.133°.
+  (degrees, change) = if meanwhile is :key_while_moving { (48.0, 67) } else { (24.0, 66) }
+  drag_to(tab, hand, degrees)
+  expect shown_angle(tab) == before + change
+}
+
+type Turner = flower | slider | nudge | landmark
+
+fn turn_by_touch(tab: BrowserTab, turner: Turner) {
+  match turner {
+    :flower => {
+      take_hold(tab, :finger)
+      drag_to(tab, :finger, 24.0)
+      let_go(tab, :finger)
+    }
+    :slider => {
+      tab.finger_down("Sweep the angle", 100.0, 8.0)
+      tab.finger_move("Sweep the angle", 200.0, 8.0)
+      tab.finger_up()
+    }
+    :nudge => tab.tap("+0.1")
+    :landmark => tab.tap("Rare")
+  }
+}
+
+// A finger needn't take the focus from the field, which would enter what's there.
+test "whichever control is touched next, an angle that was only typed counts as one that was entered" {
+  set_time_limit(120s)
+  (turner, typed) = (Turner.all[each(0..Turner.all.size)], each("99.5", "abc"))
+  var screens = List<Text>()
+  for is_entered in [true, false] {
+    tab = open_tab("/?arms=")
+    tab.type(angle_field, typed)
+    if is_entered { tab.press("enter") }
+    turn_by_touch(tab, turner)
+    turned = shown_angle(tab)
+    screens.push(tab.screen())
+    tab.tap("As it grew")
+    expect shown_angle(tab) == turned
+    tab.close()
+  }
+
+  expect screens[0] == screens[1]
+}
