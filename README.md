@@ -122,6 +122,7 @@ Everything else is only tested, including reading melodies and links, each note'
 - The angle goes from 1° to 180° in thousandths of a degree. Wider angles are only mirror images. Setting it by hand stops a drift.
 - Scrolling never changes the piece. A finger sets a slider when it lifts, or once it has gone 16 pixels sideways, and not at all if it scrolls the page.
 - P, N and W do only what the page says, wherever the focus is, except in the two text fields and in an open menu. A closed menu keeps its arrows and its other letters.
+- A drag goes on from the flower that's shown, even if a drift or a key has turned it since the press. Pressing on the flower, or moving the angle's slider, first enters an angle that's been typed, as Enter would.
 - The address follows the piece within half a second, even during a drift. A reload keeps even the latest change, and the melody as it was typed, mistakes and all. Back and Forward find each page as it was left. Those are in the tab's storage, which goes when the tab is closed. In an older browser, without the Navigation API, a page that Back has to load afresh has only what's in its address.
 - "Your melodies" are one list for the whole tab, through any Back, Forward, link or reload. If the browser's storage is blocked or full, a melody that's set aside then lasts only as long as its page.
 - A link holds the arms that were chosen, and the families are measured when it's opened. So an old link follows today's rule, even where that moves a player.

@@ -1,5 +1,4 @@
 // The controls for the angle.
-import widgets/toasts
 import ./angles { Landmark }
 import ./garden
 import ./slider { Slider }
@@ -48,16 +47,14 @@ pub view AnglePanel() {
 }
 
 view AngleField() {
-  // This is what has been typed, until it's entered.
-  var draft: Text? = none
-  live text = @draft else "{angles.typed(garden.flower.angle)}°"
+  live text = turning.draft else "{angles.typed(garden.flower.angle)}°"
 
   // Each new angle spoils the browser's undo steps. A new field would have none, but it would lose
   // the focus at Enter.
   var past = undoing.Past()
 
   fn take_input(input: EventHandle, typed: Text) {
-    @draft = if @past.admit(input, @text, typed) { typed } else { none }
+    turning.set_draft(if @past.admit(input, @text, typed) { typed } else { none })
   }
 
   <input
@@ -67,16 +64,13 @@ view AngleField() {
     value={@text}
     on.focus={turning.set_held(true)}
     on.blur={
-      @draft = none
+      turning.set_draft(none)
       turning.set_held(false)
     }
     on.click={turning.set_drifting(false)}
     on.beforeinput={turning.set_drifting(false)}
     on.input={take_input(event.handle, value)}
-    on.change={
-      @draft = none
-      enter_angle(value)
-    }
+    on.change={turning.enter_draft()}
   />
 }
 
@@ -84,11 +78,4 @@ view Nudge(change: Int, label: Str) {
   live is_at_end = angles.nudged(garden.flower.angle, change) == garden.flower.angle
 
   <button disabled={@is_at_end} on.click={turning.nudge(change)}>{label}</button>
-}
-
-fn enter_angle(text: Str) {
-  match angles.parse(text) {
-    some(angle) => turning.turn_to(angle)
-    none => toasts.show("Enter an angle from 1° to 180°.", kind: :warning)
-  }
 }

@@ -36,6 +36,7 @@ fn spot_of(event: PointerEvent) -> Point {
 
 pub fn press(event: PointerEvent) {
   if event.button != 0 or is_another_finger(event) { return }
+  turning.enter_draft()
   @spot = spot_of(event)
   @hold = Hold { pointer: event.id, twist: Twist(garden.flower.angle, spot_of(event)) }
 }
@@ -43,8 +44,8 @@ pub fn press(event: PointerEvent) {
 pub fn move(event: PointerEvent) {
   if is_another_finger(event) { return }
   @spot = spot_of(event)
-  if edit @hold is some(hold) { hold.twist.move_to(spot_of(event)) }
-  if @hold is some(hold) and hold.twist.is_drag { turning.turn_to(hold.twist.angle()) }
+  if edit @hold is some(hold) { hold.twist.move_to(spot_of(event), garden.flower.angle) }
+  if @hold is some(hold) and hold.twist.is_drag { turning.turn_to(hold.twist.angle) }
 }
 
 pub fn release(event: PointerEvent) {

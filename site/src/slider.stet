@@ -17,7 +17,10 @@ fn position(setting: Setting) -> Int {
 
 fn slide(setting: Setting, to: Int) {
   match setting {
-    :angle => turning.turn_to(to)
+    :angle => {
+      turning.enter_draft()
+      turning.turn_to(to)
+    }
     :tempo => playback.set_tempo(to)
   }
 }
