@@ -20,10 +20,6 @@ It's written in Stet, whose pages are experimental. It has only been tried in Ch
 
 After a change to how the spirals are measured, also run `stet run slow/every_angle.stet --release`.
 
-## Questions for the owner
-
-1. **Should a phrase run on past the end of a short stretch?** It doesn't. The ticket for phrases ends one early only at the rim, but on Visible stretch and Round the family every seed played has to be in a stretch, and the page keeps that rule. So with 4, a fresh page's harp plays 9, 17, 25 and goes on to its next arm, without seed 33. Such a phrase is shorter than the number chosen, so players' riffs can differ in length. Whole arm always gives the full count, up to the rim.
-
 ## The paths
 
 An arm's *stretch* is its longest unbroken run of two or more seeds, each a neighbor of the next, at the present angle. A tie goes to the inner run, and some arms have none.
@@ -42,7 +38,7 @@ A family's button shows which way its arms wind going outward. They're straight 
 
 ## Phrases
 
-The piece has one phrase length: Full, 4, 6 or 8. With Full, a player's *phrase* is all of the arm or stretch that they're on, as above. With a number, it's the first that many seeds of it, rests included. It ends sooner at the rim, or where the stretch does.
+The piece has one phrase length: Full, 4, 6 or 8. With Full, a player's *phrase* is all of the arm or stretch that they're on, as above. With a number, it's the first that many seeds of it, rests included. It ends sooner at the rim, or where the stretch does, so players' riffs can differ in length.
 
 If a player's last seed and the next along that arm are both in the phrase as it is when the note is due, the next is played. Otherwise the phrase is over. The player starts it again, or on Round the family goes on to the next arm, losing no time. Choosing a length starts nobody afresh.
 
@@ -56,6 +52,31 @@ These always hold:
 - Every seed played is in its player's phrase at that moment.
 - The phrase length never changes a seed's note, or when notes are due.
 
+## The controls, and what's kept
+
+These always hold:
+
+- Nothing under "Your melodies" is lost until the tab closes. They're one list for the whole tab, through any Back, Forward, link or reload.
+- Scrolling never changes the piece. A finger sets a slider when it lifts, or once it has gone 16 pixels sideways, and not at all if it scrolls the page.
+- P, N and W do only what the page says, wherever the focus is, except in the two text fields and in an open menu. A closed menu keeps its arrows and its other letters.
+- A drag goes on from the flower that's shown, even if a drift or a key has turned it since the press. Pressing on the flower, or moving the angle's slider, first enters an angle that's been typed, as Enter would.
+- At any window size, the playing controls show with the flower, or just below it as soon as the page scrolls.
+
+The other rules are:
+
+- Only a preset or Clear sets a melody aside, and what it keeps is the field's text. Bringing one back counts as a preset, and opening a link doesn't.
+- The address follows the piece within half a second, even during a drift. A reload keeps even the latest change, and the melody as it was typed, mistakes and all. Back and Forward find each page as it was left. Those are in the tab's storage, which goes when the tab is closed.
+- A tap on the flower that slips is a drag, and so is a pinch there.
+
+## Limits
+
+- A reload needn't keep the family that's shown.
+- After a change of melody or tempo, a playhead may name another note until the next is played.
+- The first four cards need fit 1280 by 800 only on a fresh page with a mouse.
+- The music may stumble on a busy device, as in a drift near 1°. A very sparse piece may slow down in a hidden tab.
+- While the browser's storage is blocked or full, a melody that's set aside lasts only as long as its page.
+- In an older browser, without the Navigation API, a page that Back has to load afresh has only the piece that's in its address.
+
 ## The rules, and what's proved
 
 What's proved of playing is about the notes that the page sends to the speaker. The page counts time in *ticks*, 16 to a beat, and the proofs say what's sent on each tick, by the angle and phrase length at that moment. They rest on Stet's experimental model of pages.
@@ -63,7 +84,7 @@ What's proved of playing is about the notes that the page sends to the speaker. 
 These gaps apply to all of the rules, and are only tested:
 
 - That each control and link does what it says, and that the flower and the cards show what's played.
-- That the ticks keep to the tempo. On a slow device, or in a drift near 1°, the music can stumble.
+- That the ticks keep to the tempo.
 - That players keep their places between ticks, as through a pause, a nudge or a new phrase length, and start afresh just when the rules above say so.
 
 **The spiral counts come from the seeds' actual neighbors at the current angle.** Counting from 0, seed *n* lies √(*n* + ½) from the center and *n* angles round, so the flower's radius is 20, and evenly packed seeds are about 1.9 apart. Two seeds are neighbors if they're at most 2.6 apart, and no third seed is nearer to both than they are to each other. There's a family of *n* arms if at least 12 pairs of neighbors were planted *n* apart, and those pairs number at least 2*n* or at least 60. So short spirals at the rim count, which is where people count a real sunflower's.
@@ -100,31 +121,26 @@ These gaps apply to all of the rules, and are only tested:
 - Adding or removing a player, or changing one's path, leaves the others as they were chosen.
 - When a family goes, its players move to the one with the closest count, and keep their instruments and paths. That turning back restores their arms is only tested.
 - "As it grew" spaces notes in proportion to the family's count, for families of six or more. "On the beat" rounds that to half beats.
+- Setting the angle by hand leaves nothing typed in its field that could undo that later.
 - Which way a family winds is worked out as described above.
 - A preset or Clear keeps the text that was in the melody field, unless that's blank or a preset. If the field was empty or had a mistake, the melody that was still planted isn't kept.
 - When the page stores "Your melodies", it leaves out none that it has listed, or that it read from the tab's storage just before. That reading, showing them, and storing them at the right times are only tested.
 
-Everything else is only tested, including reading melodies and links, each note's pitch, the strings' tuning, and undo and redo.
+Everything else is only tested, including reading melodies and links, each note's pitch, the strings' tuning, undo and redo, Back and reloads, scrolling, shortcuts, drags and the layout. Phones have only been emulated.
 
 **The sound itself is only tested.** The page tests listen through a fake speaker. test/real_speaker.py listens to the built page's Web Audio output in Chromium. It checks one note live, for its pitch. For the rest it steps the page's clock and renders the audio offline, so that a busy machine can't change the result. There it checks pitches to a tenth of a semitone, times to 2 ms, left and right, stalls, interruptions, and that six players in unison don't clip, in six loud pieces. Nothing checks the timbre, or the timing on a real device.
 
 ## What the brief left open
 
-- At any window size, the playing controls show with the flower, or just below it as soon as the page scrolls.
 - The thin gold lines join the neighbors in the chosen family.
 - The flower and the card show the present phrase, on the arm that was last heard. If a new angle or length leaves the last seed outside it, there's no playhead or lit note until the next note. If an angle leaves that arm no stretch, a player who goes round is shown on the one that they'll play next.
-- A playhead names the note of the last seed that it reached. That's the sounding note, except in a pause, when it waits on its next seed and names that one.
+- A playhead names the note of the last seed that it reached. That's the sounding note, except just after a change of melody or tempo, and in a pause, when it waits on its next seed and names that one.
 - On the two paths that follow stretches, a card keeps room for a whole arm's tune, or with 4, 6 or 8 for a phrase's, so that no stretch changes its height.
 - A card's tune stops where it would begin to repeat, in a phrase too. So a phrase of 8 on a melody of 7 notes has eight beads, and at most seven notes on its card.
 - When a family goes, its players move to the family with the closest count, each to the arm through their old arm's innermost seed, even if their stretch began farther out. Players who land on one arm share it, since where one goes doesn't depend on who else is playing. Turning back restores the choices.
 - The bass sounds a seed's note an octave lower, and the mandolin an octave higher. The angle never changes a player's instrument.
 - A family with more arms has fewer seeds on each, and usually plays them more slowly. "As it grew" keeps that in exact proportion for families of six or more, and "On the beat" rounds it to half beats. Smaller families are slowed so that their notes don't blur, which in "As it grew" leaves a family of 5 slower than one of 8.
 - The angle goes from 1° to 180° in thousandths of a degree. Wider angles are only mirror images. Setting it by hand stops a drift.
-- Scrolling never changes the piece. A finger sets a slider when it lifts, or once it has gone 16 pixels sideways, and not at all if it scrolls the page.
-- P, N and W do only what the page says, wherever the focus is, except in the two text fields and in an open menu. A closed menu keeps its arrows and its other letters.
-- A drag goes on from the flower that's shown, even if a drift or a key has turned it since the press. Pressing on the flower, or moving the angle's slider, first enters an angle that's been typed, as Enter would.
-- The address follows the piece within half a second, even during a drift. A reload keeps even the latest change, and the melody as it was typed, mistakes and all. Back and Forward find each page as it was left. Those are in the tab's storage, which goes when the tab is closed. In an older browser, without the Navigation API, a page that Back has to load afresh has only what's in its address.
-- "Your melodies" are one list for the whole tab, through any Back, Forward, link or reload. If the browser's storage is blocked or full, a melody that's set aside then lasts only as long as its page.
 - A link holds the arms that were chosen, and the families are measured when it's opened. So an old link follows today's rule, even where that moves a player.
 - While the melody has a mistake in it, the last one that could be read stays planted.
 - Undo and redo in the melody field are for typing. Once a button has changed the melody, they do nothing until there's more typing, and then go back only as far as that button's melody. They never give a text that the field hasn't held. If the browser's own step would, as Chromium's can after a line break at the end, it does nothing, and the browser's other steps may be lost. The angle's field is kept from such texts too.

@@ -1,5 +1,7 @@
 # Reviews
 
+The bugs in both of these have been fixed, and the owner has settled their other points. README.md has the rules.
+
 ## 2027-01-08, of commit 334684c
 
 All of this was tried on the built page, in Chromium.
