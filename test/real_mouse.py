@@ -1,5 +1,5 @@
 #!/usr/bin/env -S python3 -B
-"""Sends the built page what a page test can't: a mouse whose release never arrives."""
+"""Sends the built page what a page test can't: a pen, and a mouse whose release never arrives."""
 import os
 import unittest
 
@@ -53,6 +53,18 @@ class RealMouse(unittest.TestCase):
                 mouse(tab, *ending)
                 mouse(tab, "mouseMoved", LEFT)
                 self.assertEqual(angle(tab), dragged_to)
+
+    def test_a_pen_sets_a_slider_by_a_tap_but_not_by_a_swipe_even_if_nothing_scrolls(self):
+        tab = chromium.Tab(self.browser, "/", "")
+        self.addCleanup(tab.close)
+        box = tab.run("document.querySelector('.tempo input').getBoundingClientRect().toJSON()")
+        pen = {"pointerType": "pen", "button": "left", "x": box["right"] - 1}
+        for rise, tempo in ((80, "104"), (0, "200")):
+            for kind, up in (("mousePressed", 0), ("mouseMoved", rise), ("mouseReleased", rise)):
+                y = box["y"] + box["height"] / 2 - up
+                tab.call("Input.dispatchMouseEvent", type=kind, y=y, clickCount=1, **pen)
+            shown = tab.run("document.querySelector('.tempo span').textContent")
+            self.assertEqual(shown, f"{tempo} beats a minute")
 
 
 if __name__ == "__main__":

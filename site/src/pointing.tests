@@ -125,6 +125,16 @@ test "a press on the flower enters what was typed, and the drag goes on from the
   expect tab.count(css(".toast"), showing: "Enter an angle from 1° to 180°.") == warnings
 }
 
+test "after a drag by touch, even the angle that the field began with can be entered" {
+  set_time_limit(120s)
+  tab = open_tab("/")
+  tab.type(angle_field, "99.5")
+  turn_by_touch(tab, :flower)
+  tab.type(angle_field, "137.508°")
+  tab.press(each("enter", "tab"))
+  expect shown_angle(tab) == 137_508
+}
+
 fn shown_angle(tab: BrowserTab) -> Int {
   tab.value("Sweep the angle").to_int() else panic("a slider holds a number")
 }
