@@ -57,7 +57,7 @@ These always hold:
 These always hold:
 
 - Nothing under "Your melodies" is lost until the tab closes. They're one list for the whole tab, through any Back, Forward, link or reload.
-- Scrolling never changes the piece. A finger sets a slider when it lifts, or once it has gone 16 pixels sideways, and not at all if it scrolls the page.
+- Scrolling never changes the piece. A finger or a pen sets a slider only by a tap, or by a drag that has gone 16 pixels sideways. A tap counts even if the page was still gliding.
 - P, N and W do only what the page says, wherever the focus is, except in the two text fields and in an open menu. A closed menu keeps its arrows and its other letters.
 - A drag goes on from the flower that's shown, even if a drift or a key has turned it since the press. Pressing on the flower, or moving the angle's slider, first enters an angle that's been typed, as Enter would.
 - At any window size, the playing controls show with the flower, or just below it as soon as the page scrolls.
@@ -124,7 +124,7 @@ These gaps apply to all of the rules, and are only tested:
 - Setting the angle by hand leaves nothing typed in its field that could undo that later.
 - Which way a family winds is worked out as described above.
 - A preset or Clear keeps the text that was in the melody field, unless that's blank or a preset. If the field was empty or had a mistake, the melody that was still planted isn't kept.
-- When the page stores "Your melodies", it leaves out none that it has listed, or that it read from the tab's storage just before. That reading, showing them, and storing them at the right times are only tested.
+- When the page stores "Your melodies", it leaves out none that it has listed, or that it read from the tab's storage just before. The reading and writing themselves, doing them at the right times, and showing the list are only tested.
 
 Everything else is only tested, including reading melodies and links, each note's pitch, the strings' tuning, undo and redo, Back and reloads, scrolling, shortcuts, drags and the layout. Phones have only been emulated.
 
@@ -156,4 +156,4 @@ It's all in site/src, with each file's tests beside it.
 | Sound | speaker (the port), web_audio |
 | Views | app, picture, petals, trails, playheads, transport, slider, keyboard, keys, note_row, undoing and the four panels |
 
-The page uses Stet's look, icons, toasts, tooltips and shortcuts. It leaves out extra/zoomable, since the whole flower is always in view, and a drag on it changes the angle.
+The page uses Stet's look, icons, toasts, tooltips and shortcuts. It leaves out extra/zoomable, since the flower is always drawn whole, and a drag on it changes the angle. Its sliders have one thumb, so widgets/range_slider doesn't fit.

@@ -57,6 +57,7 @@ view AngleField() {
     turning.set_draft(if @past.admit(input, @text, typed) { typed } else { none })
   }
 
+  // The browser sends no change for the text that the field began with, even after a drag.
   <input
     aria-label="Angle in degrees"
     inputmode="decimal"
@@ -64,12 +65,13 @@ view AngleField() {
     value={@text}
     on.focus={turning.set_held(true)}
     on.blur={
-      turning.set_draft(none)
+      turning.enter_draft()
       turning.set_held(false)
     }
     on.click={turning.set_drifting(false)}
     on.beforeinput={turning.set_drifting(false)}
     on.input={take_input(event.handle, value)}
+    on.keydown.enter={turning.enter_draft()}
     on.change={turning.enter_draft()}
   />
 }

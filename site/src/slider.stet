@@ -31,6 +31,12 @@ const slack = 16.0
 // A finger that hasn't tapped or dragged, and where the browser would have put the slider for it.
 data Touch { pointer: Int, x: F64, y: F64, wanted: Int? = none }
 
+// How far it has gone sideways, and how far up or down. That's none for another finger's event.
+fn Touch.travel(self, event: PointerEvent) -> (F64, F64)? {
+  if event.id != @pointer { return none }
+  ((event.client_x - @x).abs(), (event.client_y - @y).abs())
+}
+
 pub view Slider(setting: Setting, ...input) {
   var touch: Touch? = none
 
@@ -47,11 +53,16 @@ pub view Slider(setting: Setting, ...input) {
   }
 
   fn move(event: PointerEvent) {
-    if @touch is some(touch) and is_sideways(touch, event) { let_through(event) }
+    (sideways, upright) = @touch?.travel(event) else return
+    if sideways > max(slack, upright) { let_through() }
   }
 
-  fn let_through(event: PointerEvent) {
-    if @touch?.pointer != event.id { return }
+  fn lift(event: PointerEvent) {
+    (_, upright) = @touch?.travel(event) else return
+    if upright <= slack { let_through() } else { @touch = none }
+  }
+
+  fn let_through() {
     if @touch.take()?.wanted is some(wanted) { slide(setting, wanted) }
   }
 
@@ -63,12 +74,8 @@ pub view Slider(setting: Setting, ...input) {
     on.input={take_input(value)}
     on.pointerdown={land(event)}
     on.pointermove={move(event)}
-    on.pointerup={let_through(event)}
+    on.pointerup={lift(event)}
     on.touchend={@touch = none}
     on.touchcancel={@touch = none}
   />
-}
-
-fn is_sideways(touch: Touch, event: PointerEvent) -> Bool {
-  (event.client_x - touch.x).abs() > max(slack, (event.client_y - touch.y).abs())
 }
