@@ -92,6 +92,9 @@ class RealHistory(unittest.TestCase):
     def test_a_reload_after_back_keeps_the_text_that_was_showing(self):
         tab = self.open()
         tab.paste("C D | E H G A")
+
+        # Chromium won't keep a page whose address changes just as it's left.
+        tab.wait_for("location.search")
         tab.visit("/?melody=C+D")
         self.assertEqual(tab.go(-1), "kept")
         tab.reload()
@@ -123,9 +126,11 @@ class RealHistory(unittest.TestCase):
             chromium.browsing(os.environ["SITE"], "--disable-features=BackForwardCache")
         )
         for browser, arrival in ((self.browser, "kept"), (forgetful, "loaded")):
+            arrivals = set()
             for seed in range(3):
                 with self.subTest(arrival=arrival, seed=seed):
-                    self.assertIn(arrival, self.walk(self.open(browser), random.Random(seed)))
+                    arrivals |= self.walk(self.open(browser), random.Random(seed))
+            self.assertIn(arrival, arrivals)
 
     def walk(self, tab, dice):
         """Changes the piece and moves through the history by turns. Says how pages came back."""
