@@ -1,6 +1,6 @@
 import test_tabs { BrowserTab, css, open_tab }
 import ./listening { whole_arms }
-import ./looking { drawn_seeds }
+import ./looking { drawn_seeds, tune_of }
 import ./melody { Melody }
 
 with test_tabs
@@ -9,10 +9,6 @@ const quartet: List<Text> = ["arm 1 of 8", "arm 4 of 13", "arm 2 of 21", "arm 12
 
 fn chosen(tab: BrowserTab) -> List<Text> {
   tab.texts(css(".part h3")).map(title => title.lower_ascii())
-}
-
-fn tune_of(tab: BrowserTab, arm: Str) -> Text {
-  tab.texts(css(".part[aria-label='{arm}'] li")).join(" ")
 }
 
 test "each chosen arm shows its seeds and its tune" {

@@ -1,4 +1,4 @@
-// Reads the seeds back from the picture, for tests to look at.
+// Reads back what the page shows, for tests to look at.
 import test_tabs { BrowserTab, css }
 import ./seeds { Point }
 
@@ -25,4 +25,16 @@ pub fn drawn_seeds(tab: BrowserTab) -> List<DrawnSeed> {
 fn center_of(disc: Str) -> Point? {
   (x, y) = disc.cut('m').0.cut(' ')
   Point { x: try x.to_float(), y: try y?.to_float() }
+}
+
+pub fn planted(tab: BrowserTab) -> Text { tab.texts(css(".melody .notes li")).join(" ") }
+
+pub fn listed_melodies(tab: BrowserTab) -> List<Text> { tab.texts(css(".earlier button")) }
+
+pub fn phrase_choice(tab: BrowserTab) -> List<Text> {
+  tab.texts(css(".phrase [aria-pressed=true]"))
+}
+
+pub fn tune_of(tab: BrowserTab, arm: Str) -> Text {
+  tab.texts(css(".part[aria-label='{arm}'] li")).join(" ")
 }

@@ -1,9 +1,7 @@
 import test_tabs { BrowserTab, css, open_tab }
-import ./looking { drawn_seeds }
+import ./looking { drawn_seeds, listed_melodies, planted }
 
 with test_tabs
-
-pub fn planted(tab: BrowserTab) -> Text { tab.texts(css(".melody .notes li")).join(" ") }
 
 test "a typed melody is planted at once" {
   tab = open_tab("/")
@@ -71,7 +69,7 @@ test "each of someone's own melodies is kept once, for as long as the tab is ope
   tab.type("Melody", "G A")
   tab.click("Bring back C D")
   tab.visit("/?melody=B")
-  expect tab.texts(css(".earlier button")) == ["C D", "E F ?", "G A"]
+  expect listed_melodies(tab) == ["C D", "E F ?", "G A"]
 }
 
 test "removing the last note leaves the bars and lines as they were typed" {

@@ -1,6 +1,6 @@
 import ./angles { Angle }
 import ./notes { Note }
-import ./reckoning { reckoned_ring, reckoned_stretch }
+import ./reckoning { reckoned_next }
 
 // Here seeds are numbered from 1, as on the page.
 fn next_on_arm_2_of_21(path: Path, angle: Angle, last: Int, length: PhraseLength = :full) -> Int? {
@@ -25,38 +25,6 @@ test "a phrase moves with its stretch, and is over if it has left a player behin
   expect next_on_arm_2_of_21(:stretch, 137_408, each(107, 149), length: :four) == 44
   expect next_on_arm_2_of_21(:stretch, 137_608, each(65, 191), length: :four) == 128
   expect next_on_arm_2_of_21(:round, 137_608, each(65, 191), length: :four) == 136
-}
-
-table reckoned_count(length: PhraseLength) -> Int {
-  :full  => 400
-  :four  => 4
-  :six   => 6
-  :eight => 8
-}
-
-// A plain model of the paths and their phrases, written from README.md.
-pub fn reckoned_next(path: Path, own: Arm, last: Int?, angle: Angle, length: PhraseLength) -> Int? {
-  (family, degrees) = (Int(own.family), F64(angle) / 1000.0)
-  present = (last else own.first) % family
-  var phrase = List<Int>()
-  if path is :whole {
-    for seed in present..400 by family { phrase.push(seed) }
-  } else {
-    phrase = reckoned_stretch(present, family, degrees)
-  }
-
-  while phrase.size > reckoned_count(length) { _ = phrase.pop() }
-  if last is some(seed) and phrase.has(seed) and phrase.has(seed + family) { return seed + family }
-  if path is not :round { return phrase.first() }
-
-  ring = reckoned_ring(family, degrees)
-  here = ring.find(present) else panic("every arm is in the ring")
-  for ahead in (if last is none { 0 } else { 1 })..=family {
-    next = reckoned_stretch(ring[(here + ahead) % family], family, degrees)
-    if not next.is_empty() { return next[0] }
-  }
-
-  none
 }
 
 test "at any angle and after any seed, each path goes where a plain model does" (

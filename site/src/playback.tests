@@ -1,17 +1,11 @@
 import test_tabs { css, open_tab, wait }
-import ./listening { FakeSpeaker, chromatic, expect_seeds, heard, pitches, whole_arms }
+import ./listening {
+  FakeSpeaker, are_spaced, chromatic, chromatic_pitch, expect_seeds, heard, pitches, whole_arms,
+}
 import ./paths { Path }
 import ./strings { Instrument }
 
 with test_tabs, Speaker = FakeSpeaker {}
-
-pub fn are_spaced(sounds: [Sound], seconds: F64) -> Bool {
-  for i in 1..sounds.size {
-    if (sounds[i].at - sounds[i - 1].at - seconds).abs() > 0.0001 { return false }
-  }
-
-  sounds.size > 1
-}
 
 test "each arm sounds its own tune, on its own instrument" {
   tab = open_tab("/?arms={whole_arms}")
@@ -118,7 +112,7 @@ test "an arm that's removed and chosen again during a pause starts afresh" {
 // Expects that an instrument has played its whole arm twice, evenly, and has begun it again.
 fn expect_two_laps(instrument: Instrument, first: Int, family: Int) {
   var lap = List<Int>()
-  for seed in first..400 by family { lap.push(48 + seed % 31) }
+  for seed in first..400 by family { lap.push(chromatic_pitch(seed)) }
   sounds = heard(instrument)
   expect sounds.size > 2 * lap.size
   expect pitches(instrument) == List.filled_by(sounds.size, i => lap[i % lap.size])

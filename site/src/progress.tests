@@ -1,9 +1,10 @@
 import test_tabs { css, open_tab, wait }
 import ./angles
 import ./arms { Arm }
-import ./listening { FakeSpeaker, chromatic, expect_seeds, pitches }
-import ./paths { Path, reckoned_next }
+import ./listening { FakeSpeaker, chromatic, chromatic_pitch, expect_seeds, pitches }
+import ./paths { Path }
 import ./phrases { PhraseLength }
+import ./reckoning { reckoned_next }
 import ./speaker { Speaker }
 
 with test_tabs, Speaker = FakeSpeaker {}
@@ -67,7 +68,9 @@ test "through a drift or a drag, each note is a plain model's for that moment's 
       .filled_by(after - before + 1, i => before + i)
       .filter_map(angle => { reckoned_next(path, arm, expected.last(), angle, length) })
 
-    expected.push(choices.first_where(seed => 48 + seed % 31 == pitch) else panic("a wrong seed"))
+    expected.push(
+      choices.first_where(seed => chromatic_pitch(seed) == pitch) else panic("a wrong seed")
+    )
   }
 
   expect expected.size >= 13 and routes.size >= least_routes

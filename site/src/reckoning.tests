@@ -1,5 +1,10 @@
-// A plain model of the spirals, written from README.md. It uses none of the page's code, and finds
-// each gap by the law of cosines, without placing a seed.
+// A plain model of the spirals, the paths and their phrases, written from README.md. It takes the
+// page's types but calls none of its code, and finds each gap by the law of cosines, without
+// placing a seed.
+import ./angles { Angle }
+import ./arms { Arm }
+import ./paths { Path }
+import ./phrases { PhraseLength }
 
 fn gap_between(inner: Int, outer: Int, degrees: F64) -> F64 {
   (a, b) = (F64(inner) + 0.5, F64(outer) + 0.5)
@@ -70,4 +75,36 @@ pub fn reckoned_ring(family: Int, degrees: F64) -> List<Int> {
     steps_to_rim = (399.5 - F64(first)) / F64(family)
     (F64(first) * degrees + steps_to_rim * turn).floor_mod(360.0).ordered_bits()
   })
+}
+
+table reckoned_count(length: PhraseLength) -> Int {
+  :full  => 400
+  :four  => 4
+  :six   => 6
+  :eight => 8
+}
+
+// The seed that follows `last` on a path, or none if there's nothing to play.
+pub fn reckoned_next(path: Path, own: Arm, last: Int?, angle: Angle, length: PhraseLength) -> Int? {
+  (family, degrees) = (Int(own.family), F64(angle) / 1000.0)
+  present = (last else own.first) % family
+  var phrase = List<Int>()
+  if path is :whole {
+    for seed in present..400 by family { phrase.push(seed) }
+  } else {
+    phrase = reckoned_stretch(present, family, degrees)
+  }
+
+  while phrase.size > reckoned_count(length) { _ = phrase.pop() }
+  if last is some(seed) and phrase.has(seed) and phrase.has(seed + family) { return seed + family }
+  if path is not :round { return phrase.first() }
+
+  ring = reckoned_ring(family, degrees)
+  here = ring.find(present) else panic("every arm is in the ring")
+  for ahead in (if last is none { 0 } else { 1 })..=family {
+    next = reckoned_stretch(ring[(here + ahead) % family], family, degrees)
+    if not next.is_empty() { return next[0] }
+  }
+
+  none
 }

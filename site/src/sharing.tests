@@ -1,8 +1,7 @@
 import test_tabs { BrowserTab, css, open_tab, wait }
 import ./listening { FakeSpeaker }
-import ./melody_panel { planted }
+import ./looking { listed_melodies, phrase_choice, planted }
 import ./speaker { Speaker }
-import ./transport { phrase_choice }
 
 with test_tabs
 
@@ -104,19 +103,17 @@ fn set_aside(tab: BrowserTab, text: Str, preset: Str) {
   tab.click(preset)
 }
 
-fn listed(tab: BrowserTab) -> List<Text> { tab.texts(css(".earlier button")) }
-
 // Back and Forward load the page afresh here. test/real_history.py tries pages that are kept alive.
 test "your melodies stay listed through Back, Forward and reloads" {
   tab = open_tab("/")
   tab.visit("/?melody=C+D")
   set_aside(tab, "G F# Bb3 - E5", "Scale")
   tab.back()
-  expect listed(tab) == ["G F# Bb3 - E5"]
+  expect listed_melodies(tab) == ["G F# Bb3 - E5"]
   set_aside(tab, "A B", "Twinkle")
   for is_reload in [true, false, true] {
     if is_reload { tab.reload() } else { tab.forward() }
-    expect listed(tab) == ["G F# Bb3 - E5", "A B"]
+    expect listed_melodies(tab) == ["G F# Bb3 - E5", "A B"]
   }
 }
 
@@ -160,7 +157,7 @@ test "your melodies outlast the tab's storage filling up" {
   tab.click("Twinkle")
   wait(1s)
   tab.reload()
-  expect listed(tab) == ["C D"]
+  expect listed_melodies(tab) == ["C D"]
 }
 
 type Step =
@@ -266,8 +263,8 @@ test "the one visit that a tab used to have gives its melodies to any link, and 
   rest = `"melody_text":"C D H","earlier_melodies":["G A","B"]`
   tab.store(:session, "visit", "\{\"address\":\"/\",\"piece\":{stored},{rest}}")
   tab.visit("/?melody=E")
-  expect tab.value("Melody") == "E" and listed(tab) == ["G A", "B"]
+  expect tab.value("Melody") == "E" and listed_melodies(tab) == ["G A", "B"]
   set_aside(tab, "F", "Scale")
   tab.reload()
-  expect listed(tab) == ["G A", "B", "F"]
+  expect listed_melodies(tab) == ["G A", "B", "F"]
 }

@@ -1,13 +1,9 @@
 import test_tabs { BrowserTab, css, open_blank_tab, open_tab, wait }
-import ./listening { FakeSpeaker, chromatic, expect_seeds, heard, pitches }
-import ./playback { are_spaced }
+import ./listening { FakeSpeaker, are_spaced, chromatic, expect_seeds, heard, pitches }
+import ./looking { phrase_choice }
 import ./speaker { Speaker }
 
 with test_tabs, Speaker = FakeSpeaker {}
-
-pub fn phrase_choice(tab: BrowserTab) -> List<Text> {
-  tab.texts(css(".phrase [aria-pressed=true]"))
-}
 
 // A pitch tells which seed these players played, and half a beat takes 0.15 seconds.
 fn open_players(players: Str, length: Str) -> BrowserTab {

@@ -1,6 +1,7 @@
 import test_tabs { BrowserTab, open_tab }
+import ./looking { planted }
 import ./melody
-import ./melody_panel { paste_over, planted, redo, undo }
+import ./melody_panel { paste_over, redo, undo }
 
 with test_tabs
 
