@@ -1,5 +1,6 @@
-import test_tabs { BrowserTab, css, open_blank_tab, open_tab, wait }
-import ./listening { FakeSpeaker, chromatic }
+import test_tabs { BrowserTab, css, open_tab, wait }
+import ./handling { open_players, open_touch_screen }
+import ./listening { FakeSpeaker }
 import ./speaker { Speaker }
 
 with test_tabs
@@ -41,10 +42,8 @@ test "in a low window, the playing controls are in view before 200 pixels of scr
 // The widths lie on both sides of each change of layout. A touch screen has taller controls.
 test "at any size, the playing controls are just below the flower, and no scrolling holds them back" {
   set_time_limit(120s)
-  tab = open_blank_tab()
-  if each(false, true) { tab.add_touch_screen() }
-  tab.visit("/")
   width = each(320, 799, 800, 1151, 1152, 1920)
+  tab = if each(false, true) { open_touch_screen(width, 900) } else { open_tab("/") }
   for height in [280, 390, 480, 600, 900] {
     tab.resize(width, height)
     (flower, controls) = (tab.bounding_box(css(".picture")), tab.bounding_box(css(".transport")))
@@ -91,9 +90,8 @@ test "the cards stay put as players go round, and as stretches grow, shrink and 
   (angle, arm, there, back) =
     each(("137.308", "22.76", "+0.01", "−0.01"), ("137.508", "2.21", "−0.1", "+0.1"))
   players = "sky.harp.{arm}.stretch_mint.koto.{arm}.round_lime.harp.1.8.round"
-  tab = open_tab("/?melody={chromatic}&angle={angle}&arms={players}&tempo=200")
+  tab = open_players(players, angle: angle)
   tab.resize(each(320, 390, 1280), 800)
-  tab.set_frame_rate(4)
   tab.click("Play")
   tab.focus(there)
   pieces = css(".part, .part select")
@@ -109,9 +107,7 @@ test "the cards stay put as players go round, and as stretches grow, shrink and 
 }
 
 test "with a phrase length, a card keeps room for just a phrase, and stays put as that comes and goes" {
-  tab = open_tab(
-    "/?melody={chromatic}&angle=137.308&arms=sky.harp.22.76.stretch_lime.harp.1.8.round"
-  )
+  tab = open_players("sky.harp.22.76.stretch_lime.harp.1.8.round", angle: "137.308")
   tab.resize(each(320, 1280), 800)
   tab.click("Phrases of 4")
   tab.focus("+0.01")

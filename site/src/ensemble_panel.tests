@@ -1,4 +1,5 @@
 import test_tabs { BrowserTab, css, open_tab }
+import ./handling { angle_slider }
 import ./listening { whole_arms }
 import ./looking { drawn_seeds, tune_of }
 import ./melody { Melody }
@@ -59,10 +60,10 @@ test "a new angle gives a new ensemble, and the old angle brings back the old on
 
 test "the bass stays in the family of 34 for as long as that has 60 pairs" {
   tab = open_tab("/")
-  tab.type("Sweep the angle", "137396")
+  tab.type(angle_slider, "137396")
   expect tab.texts(css(".family")) == ["8", "13", "21", "55"]
   expect tab.value("Instrument for arm 12 of 21") == "bass"
-  tab.type("Sweep the angle", "137397")
+  tab.type(angle_slider, "137397")
   expect tab.texts(css(".family")) == ["8", "13", "21", "34", "55"]
   expect tab.value("Instrument for arm 12 of 34") == "bass"
 }
@@ -73,7 +74,7 @@ test "a link's player regroups into a family at the rim, if that's the closest" 
 
 test "switching off an arm that two players have come to share removes them both" {
   tab = open_tab("/")
-  tab.type("Sweep the angle", "144000")
+  tab.type(angle_slider, "144000")
   expect chosen(tab) == ["arm 1 of 5", "arm 4 of 5", "arm 2 of 5", "arm 2 of 5"]
   tab.click("Play arm 2 of 5")
   expect chosen(tab) == ["arm 1 of 5", "arm 4 of 5"]

@@ -1,4 +1,5 @@
 import test_tabs { open_tab }
+import ./handling { angle_field, angle_slider }
 import ./listening { FakeSpeaker }
 import ./speaker { Speaker }
 
@@ -7,9 +8,9 @@ with test_tabs, Speaker = FakeSpeaker {}
 test "keys play and nudge, except while a melody is being typed" {
   tab = open_tab("/")
   for key in ["p", "w", "w", "n"] { tab.press(key) }
-  expect tab.is_visible("Pause") and tab.value("Angle in degrees") == "137.518°"
+  expect tab.is_visible("Pause") and tab.value(angle_field) == "137.518°"
   tab.type("Melody", "pw")
-  expect tab.is_visible("Pause") and tab.value("Angle in degrees") == "137.518°"
+  expect tab.is_visible("Pause") and tab.value(angle_field) == "137.518°"
 }
 
 test "holding the play key doesn't pause again" {
@@ -28,7 +29,6 @@ test "tabbing through every control changes nothing" {
   expect tab.screen() == before
 }
 
-const angle_field = "Angle in degrees"
 const path_menu = "Path for arm 2 of 21"
 const instrument_menu = "Instrument for arm 2 of 21"
 
@@ -57,7 +57,7 @@ test "the arrows and other letters still work a menu, and a w still goes in a te
 
   for field in ["Melody", angle_field] {
     tab.type(field, "w")
-    expect tab.value(field) == "w" and tab.value("Sweep the angle") == "137508"
+    expect tab.value(field) == "w" and tab.value(angle_slider) == "137508"
   }
 }
 
@@ -72,7 +72,7 @@ test "on each kind of control that takes no text, a shortcut does what the page 
 
   expect screens[1].contains("137.518°") and screens[2].contains("[Pause]")
   expect screens[3].contains("137.508°") and screens[3].contains("[Play]")
-  tab.focus(each("Add C4", "Tempo", "Sweep the angle", "Let it drift", instrument_menu, path_menu))
+  tab.focus(each("Add C4", "Tempo", angle_slider, "Let it drift", instrument_menu, path_menu))
 
   // The page shows its keys as capitals, so someone may hold Shift. That does nothing.
   for (key, screen) in [("shift+w", 3), ("p", 0), ("w", 1), ("n", 2), ("p", 3)] {

@@ -1,5 +1,6 @@
 import test_tabs { BrowserTab, css, open_tab, wait }
-import ./listening { FakeSpeaker, chromatic, expect_seeds, pitches }
+import ./handling { angle_slider, open_players }
+import ./listening { FakeSpeaker, expect_seeds, pitches }
 import ./looking { drawn_seeds }
 import ./speaker { Speaker }
 
@@ -64,7 +65,7 @@ test "a playhead keeps within its stretch as the angle moves that" {
   expect is_playhead_on(tab, 212)
   tab.click("Golden")
   expect is_playhead_on(tab, 191)
-  tab.type("Sweep the angle", "137625")
+  tab.type(angle_slider, "137625")
   expect tab.is_visible("Remove arm 2 of 21") and tab.count(css(".trail")) == 1
   expect tab.count(css(".playhead")) == 0 and tab.count(css(".sounding")) == 0
 }
@@ -72,8 +73,7 @@ test "a playhead keeps within its stretch as the angle moves that" {
 const why_silent = "It's silent, since none of its seeds is a neighbor of the next."
 
 test "a player with no stretch is silent and says why, until a nudge gives them one" {
-  tab = open_tab("/?melody={chromatic}&angle=137.308&arms=sky.harp.22.76.stretch&tempo=200")
-  tab.set_frame_rate(4)
+  tab = open_players("sky.harp.22.76.stretch", angle: "137.308")
   tab.click("Play")
   wait(3s)
   expect pitches(:harp) == [] and tab.is_visible(why_silent)

@@ -1,4 +1,5 @@
-import test_tabs { BrowserTab, css, open_tab }
+import test_tabs { css, open_tab }
+import ./handling { paste_over, redo, undo }
 import ./looking { drawn_seeds, listed_melodies, planted }
 
 with test_tabs
@@ -81,13 +82,6 @@ test "removing the last note leaves the bars and lines as they were typed" {
 }
 
 const meadow = "A3 C D E G A G E - D C"
-pub const undo = "ctrl+z"
-pub const redo = "ctrl+shift+z"
-
-pub fn paste_over(tab: BrowserTab, text: Str) {
-  tab.press_in("Melody", "ctrl+a")
-  tab.paste("Melody", text)
-}
 
 test "undo takes back a paste, and redo restores it" {
   set_time_limit(120s)

@@ -1,6 +1,7 @@
 import test_tabs { css, open_tab, wait }
+import ./handling { open_chromatic, open_players }
 import ./listening {
-  FakeSpeaker, are_spaced, chromatic, chromatic_pitch, expect_seeds, heard, pitches, whole_arms,
+  FakeSpeaker, are_spaced, chromatic_pitch, expect_seeds, heard, pitches, whole_arms,
 }
 import ./paths { Path }
 import ./strings { Instrument }
@@ -124,8 +125,7 @@ test "an arm of each family plays out to the rim and round again, in either rhyt
 
   // The harp's arm ends on the last seed of all.
   players = "sky.harp.8.8_mint.mandolin.1.13_rose.guitar.2.21_violet.bass.12.34_lime.koto.55.55"
-  tab = open_tab("/?melody={chromatic}&arms={players}&tempo=200&rhythm={each("steady", "free")}")
-  tab.set_frame_rate(4)
+  tab = open_players(players, rhythm: each("steady", "free"))
   tab.click("Play")
   wait(20s)
   expect_two_laps(:harp, 7, 8)
@@ -146,7 +146,7 @@ test "an arm of a family at the rim plays from the center, and starts again" {
 
 test "a single coil plays every one of the 400 seeds" {
   set_time_limit(120s)
-  tab = open_tab("/?melody={chromatic}&angle=1&arms=sky.harp.1.1&tempo=200&rhythm=free")
+  tab = open_players("sky.harp.1.1", angle: "1", rhythm: "free")
   tab.click("Play")
   tab.hide()
   wait(91s)
@@ -155,8 +155,7 @@ test "a single coil plays every one of the 400 seeds" {
 
 test "an arm keeps its place and its notes while the angle and the other players change" {
   set_time_limit(120s)
-  tab = open_tab("/?melody={chromatic}&arms={whole_arms}&tempo=200&rhythm=free")
-  tab.set_frame_rate(4)
+  tab = open_players(whole_arms, rhythm: "free")
   tab.click("Play")
 
   // The family of 13 lasts through all of these, and the second takes away the bass's 34.
@@ -172,8 +171,7 @@ test "an arm keeps its place and its notes while the angle and the other players
 
 test "going round skips an arm that has no stretch, and loses no time" {
   players = "sky.harp.22.76.round_mint.mandolin.1.76.round"
-  tab = open_tab("/?melody={chromatic}&angle=137.308&arms={players}&tempo=200")
-  tab.set_frame_rate(4)
+  tab = open_players(players, angle: "137.308")
   tab.click("Play")
   wait(6s)
   expect_seeds(:harp, [271, 347, 292])
@@ -183,8 +181,7 @@ test "going round skips an arm that has no stretch, and loses no time" {
 
 test "no path changes when notes are due, in either rhythm" {
   players = "sky.harp.12.13_mint.mandolin.12.13.stretch_rose.guitar.12.13.round"
-  tab = open_tab("/?melody={chromatic}&arms={players}&tempo=200&rhythm={each("steady", "free")}")
-  tab.set_frame_rate(4)
+  tab = open_players(players, rhythm: each("steady", "free"))
   tab.click("Play")
   wait(6s)
   times = heard(:harp).map(sound => sound.at)
@@ -194,8 +191,7 @@ test "no path changes when notes are due, in either rhythm" {
 }
 
 test "an old link plays whole arms, and changing one player's path leaves the other's place" {
-  tab = open_tab("/?arms=sky.harp.1.8_mint.mandolin.4.13&melody={chromatic}&tempo=150")
-  tab.set_frame_rate(4)
+  tab = open_chromatic("arms=sky.harp.1.8_mint.mandolin.4.13&tempo=150")
   tab.click("Play")
   wait(10.5s)
   expect_seeds(:harp, List.filled_by(50, step => 1 + 8 * step) + [1, 9])
@@ -209,7 +205,7 @@ test "an old link plays whole arms, and changing one player's path leaves the ot
 }
 
 test "a path that's changed and changed back during a pause starts afresh" {
-  tab = open_tab("/?arms=sky.harp.1.8&melody={chromatic}")
+  tab = open_chromatic("arms=sky.harp.1.8")
   (path, other, numbers) = each(
     ("Whole arm", "Visible stretch", [1, 9, 17, 25, 1]),
     ("Visible stretch", "Round the family", [9, 17, 25, 9, 9]),
@@ -236,8 +232,7 @@ test "on a fresh page, the guitar plays its stretch and starts it again" {
 
 test "on a fresh page, the harp and mandolin go round, and keep their own arms" {
   set_time_limit(120s)
-  tab = open_tab("/?melody={chromatic}&tempo=200")
-  tab.set_frame_rate(4)
+  tab = open_chromatic("tempo=200")
   tab.click("Family of 8, clockwise")
   tab.click("Play")
   var visited = List<Text>()
@@ -259,8 +254,7 @@ test "on a fresh page, the harp and mandolin go round, and keep their own arms" 
 
 test "at a new angle, one player goes on along a longer stretch, and a regrouped one starts afresh" {
   set_time_limit(120s)
-  tab = open_tab("/?melody={chromatic}&tempo=150")
-  tab.set_frame_rate(4)
+  tab = open_chromatic("tempo=150")
   tab.click("Play")
   wait(2.5s)
   tab.click("Pause")

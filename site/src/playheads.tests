@@ -1,4 +1,5 @@
 import test_tabs { css, open_tab, wait }
+import ./handling { angle_slider }
 import ./looking { drawn_seeds }
 import ./listening { FakeSpeaker, whole_arms }
 import ./speaker { Speaker }
@@ -39,7 +40,7 @@ test "a playhead doesn't stay on an arm that has gone" {
   wait(1s)
   tab.click("Pause")
   expect tab.count(css(".playhead")) == 4
-  tab.type("Sweep the angle", "137396")
+  tab.type(angle_slider, "137396")
   expect tab.count(css(".playhead")) == 3
   tab.click("Remove arm 1 of 8")
   expect tab.count(css(".playhead")) == 2

@@ -1,4 +1,5 @@
 import test_tabs { BrowserTab, css, open_tab, wait }
+import ./handling { angle_field, angle_slider }
 import ./seeds
 
 with test_tabs
@@ -24,7 +25,7 @@ test "pointing at a seed names it and shows its arm, and a click switches that o
 
 test "a click on a bare patch chooses nothing" {
   tab = open_tab("/")
-  tab.type("Sweep the angle", "180000")
+  tab.type(angle_slider, "180000")
   tab.point_at(css(".head"), 0.0, 10.0)
   tab.pointer_down()
   tab.pointer_up()
@@ -39,7 +40,7 @@ test "dragging a seed round changes the angle, and chooses no arm" {
   expect tab.is_visible("137.908° gives families of 8, 13, 47.")
   tab.pointer_up()
   tab.point_at(css(".head"), -15.0, 0.0)
-  expect tab.value("Angle in degrees") == "137.908°" and tab.count(css(".part")) == 4
+  expect tab.value(angle_field) == "137.908°" and tab.count(css(".part")) == 4
 }
 
 test "a second finger is ignored, and an interrupted drag is undone" {
@@ -49,9 +50,9 @@ test "a second finger is ignored, and an interrupted drag is undone" {
   tab.finger_down(css(".head"), -10.0, 0.0, finger: 2)
   tab.finger_move(css(".head"), 0.0, -10.0, finger: 2)
   tab.finger_up(finger: 2)
-  expect tab.value("Angle in degrees") == "137.908°"
+  expect tab.value(angle_field) == "137.908°"
   tab.cancel_touch()
-  expect tab.value("Angle in degrees") == "137.508°" and tab.count(css(".part")) == 4
+  expect tab.value(angle_field) == "137.508°" and tab.count(css(".part")) == 4
 
   // A tap still works afterward, and leaves no preview behind.
   tab.finger_down(css(".head"), seed_101.x, seed_101.y)
@@ -65,7 +66,7 @@ test "an interrupted press that wasn't a drag leaves a drift alone" {
   tab.finger_down(css(".head"), 15.0, 0.0)
   wait(1s)
   tab.cancel_touch()
-  expect tab.value("Angle in degrees") == "137.528°" and tab.is_checked("Let it drift")
+  expect tab.value(angle_field) == "137.528°" and tab.is_checked("Let it drift")
 }
 
 test "pointing at a seed previews its whole arm, whatever the phrase length" {
@@ -76,8 +77,6 @@ test "pointing at a seed previews its whole arm, whatever the phrase length" {
   expect tab.count(css(".trail .bead")) == 4 and tab.count(css(".preview .bead")) == 19
   expect tab.attribute(css(".preview .curve"), "d") == curve
 }
-
-const angle_field = "Angle in degrees"
 
 type Hand = mouse | finger
 
@@ -121,7 +120,7 @@ test "a press on the flower enters what was typed, and the drag goes on from the
   expect tab.value(angle_field) == dragged
   tab.tap("Play")
   expect tab.value(angle_field) == dragged
-  expect "{tab.value("Sweep the angle")}°" == dragged.replace(".", "")
+  expect "{tab.value(angle_slider)}°" == dragged.replace(".", "")
   expect tab.count(css(".toast"), showing: "Enter an angle from 1° to 180°.") == warnings
 }
 
@@ -136,7 +135,7 @@ test "after a drag by touch, even the angle that the field began with can be ent
 }
 
 fn shown_angle(tab: BrowserTab) -> Int {
-  tab.value("Sweep the angle").to_int() else panic("a slider holds a number")
+  tab.value(angle_slider).to_int() else panic("a slider holds a number")
 }
 
 type Meanwhile = drift | key_before_moving | key_while_moving
@@ -171,8 +170,8 @@ fn turn_by_touch(tab: BrowserTab, turner: Turner) {
       let_go(tab, :finger)
     }
     :slider => {
-      tab.finger_down("Sweep the angle", 100.0, 8.0)
-      tab.finger_move("Sweep the angle", 200.0, 8.0)
+      tab.finger_down(angle_slider, 100.0, 8.0)
+      tab.finger_move(angle_slider, 200.0, 8.0)
       tab.finger_up()
     }
     :nudge => tab.tap("+0.1")

@@ -1,7 +1,8 @@
-import test_tabs { css, open_tab, wait }
+import test_tabs { css, wait }
 import ./angles
 import ./arms { Arm }
-import ./listening { FakeSpeaker, chromatic, chromatic_pitch, expect_seeds, pitches }
+import ./handling { angle_field, angle_slider, open_players }
+import ./listening { FakeSpeaker, chromatic_pitch, expect_seeds, pitches }
 import ./paths { Path }
 import ./phrases { PhraseLength }
 import ./reckoning { reckoned_next }
@@ -17,13 +18,12 @@ test "after a pause, the next note is decided by the angle that's been set" {
     ("stretch", 107, 137_608, 128),
     ("round", 65, 137_608, 136),
   )
-  tab = open_tab("/?melody={chromatic}&arms=sky.harp.2.21.{path}&tempo=180")
-  tab.set_frame_rate(4)
+  tab = open_players("sky.harp.2.21.{path}", tempo: 180)
   steps = (last - 44) / 21
   tab.click("Play")
   wait(500ms * steps + 100ms)
   tab.click("Pause")
-  tab.type("Sweep the angle", "{angle}")
+  tab.type(angle_slider, "{angle}")
   if angle == 137_608 {
     expect tab.texts(css(".route")) == ["Seeds 128, 149, 170 … 212"]
   }
@@ -41,9 +41,7 @@ test "through a drift or a drag, each note is a plain model's for that moment's 
   // starts at a wider angle, has less room to drag, and meets fewer routes.
   (length, start, room, least_routes) =
     each((PhraseLength.full, 137_420, 14, 5), (PhraseLength.four, 137_497, 9, 4))
-  piece = "angle={angles.typed(start)}&arms=sky.harp.2.21.{path.name}&phrase={length.word()}"
-  tab = open_tab("/?melody={chromatic}&{piece}&tempo=200")
-  tab.set_frame_rate(4)
+  tab = open_players("sky.harp.2.21.{path.name}", angle: angles.typed(start), phrase: length.word())
   tab.click("Play")
   if is_drag {
     tab.point_at(css(".head"), 15.0, 0.0)
@@ -57,9 +55,9 @@ test "through a drift or a drag, each note is a plain model's for that moment's 
   var expected: List<Int> = [first], routes = Set<Text>()
   for moment in 0..40 {
     if is_drag { tab.point_at(css(".head"), 15.0, F64(moment * 5 % room)) }
-    before = angles.parse(tab.value("Angle in degrees")) else panic("the field has an angle")
+    before = angles.parse(tab.value(angle_field)) else panic("the field has an angle")
     wait(150ms)
-    after = angles.parse(tab.value("Angle in degrees")) else panic("the field has an angle")
+    after = angles.parse(tab.value(angle_field)) else panic("the field has an angle")
     _ = routes.add(tab.texts(css(".route"))[0])
     pitch = pitches(:harp).get(expected.size) else continue
 
@@ -78,10 +76,7 @@ test "through a drift or a drag, each note is a plain model's for that moment's 
 
 test "regrouped and brought back before their next note, only a Whole arm player keeps their place" {
   (path, numbers) = each(("whole", [2, 23, 44]), ("stretch", [44, 65, 44]), ("round", [44, 65, 44]))
-  tab = open_tab(
-    "/?melody={chromatic}&arms=sky.harp.2.21.{path}&tempo=180&phrase={each("full", "4")}"
-  )
-  tab.set_frame_rate(4)
+  tab = open_players("sky.harp.2.21.{path}", tempo: 180, phrase: each("full", "4"))
   tab.click("Play")
   wait(600ms)
   for control in ["Pause", "Lucas"] { tab.click(control) }

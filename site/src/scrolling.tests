@@ -1,16 +1,11 @@
 // Scrolling never changes the piece.
-import test_tabs { BrowserTab, css, open_blank_tab, wait }
+import test_tabs { BrowserTab, css, wait }
+import ./handling { angle_field, angle_slider, open_touch_screen }
 
 with test_tabs
 
-const angle_field = "Angle in degrees"
-const angle_slider = "Sweep the angle"
-
 fn open_phone() -> BrowserTab {
-  tab = open_blank_tab()
-  tab.add_touch_screen()
-  tab.resize(390, 844)
-  tab.visit("/")
+  tab = open_touch_screen(390, 844)
   tab.set_frame_rate(4)
   tab
 }

@@ -1,4 +1,5 @@
 import test_tabs { BrowserTab, css, open_tab, wait }
+import ./handling { angle_field }
 import ./listening { FakeSpeaker }
 import ./looking { listed_melodies, phrase_choice, planted }
 import ./speaker { Speaker }
@@ -19,7 +20,7 @@ test "a copied link opens the same piece in a friend's browser" {
   expect link.starts_with("http") and link.ends_with(tab.address())
 
   friend = open_tab(tab.address(), browser: "friend")
-  expect friend.value("Melody") == "F#3 - Bb" and friend.value("Angle in degrees") == "99.502°"
+  expect friend.value("Melody") == "F#3 - Bb" and friend.value(angle_field) == "99.502°"
   expect friend.value("Tempo") == "72" and friend.attribute("As it grew", "aria-pressed") == "true"
   expect friend.count(css(".part")) == 3 and friend.value("Instrument for arm 4 of 11") == "koto"
 }
@@ -30,7 +31,7 @@ test "a reload keeps the piece, even one with no arms" {
   tab.click("+0.1")
   wait(1s)
   tab.reload()
-  expect tab.count(css(".part")) == 0 and tab.value("Angle in degrees") == "137.608°"
+  expect tab.count(css(".part")) == 0 and tab.value(angle_field) == "137.608°"
 }
 
 test "keeping the address doesn't disturb someone who's typing" {
@@ -44,7 +45,7 @@ test "keeping the address doesn't disturb someone who's typing" {
 test "a damaged link still opens a flower" {
   tab = open_tab("/?melody=nonsense&angle=400&tempo=0&rhythm=polka")
   expect tab.has_text(css("#melody-advice"), "“nonsense” isn't a note.")
-  expect tab.value("Angle in degrees") == "137.508°" and tab.value("Tempo") == "104"
+  expect tab.value(angle_field) == "137.508°" and tab.value("Tempo") == "104"
   expect tab.count(css(".part")) == 4
 }
 
@@ -57,7 +58,7 @@ test "a reload during a drift keeps the piece" {
   expect tab.value("Melody") == "C D E F G A B"
 
   // The angle had reached 137.548°, and the address may be a few steps behind.
-  expect tab.value("Angle in degrees").starts_with("137.54")
+  expect tab.value(angle_field).starts_with("137.54")
 }
 
 test "a reload keeps a melody that still has a mistake in it" {

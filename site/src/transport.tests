@@ -1,15 +1,14 @@
-import test_tabs { BrowserTab, css, open_blank_tab, open_tab, wait }
+import test_tabs { BrowserTab, css, open_tab, wait }
+import ./handling { angle_slider, open_players, open_touch_screen }
 import ./listening { FakeSpeaker, are_spaced, chromatic, expect_seeds, heard, pitches }
 import ./looking { phrase_choice }
 import ./speaker { Speaker }
 
 with test_tabs, Speaker = FakeSpeaker {}
 
-// A pitch tells which seed these players played, and half a beat takes 0.15 seconds.
-fn open_players(players: Str, length: Str) -> BrowserTab {
-  tab = open_tab("/?melody={chromatic}&arms={players}&tempo=200")
-  tab.set_frame_rate(4)
-  tab.click(length)
+fn open_with_length(players: Str, button: Str) -> BrowserTab {
+  tab = open_players(players)
+  tab.click(button)
   tab
 }
 
@@ -50,20 +49,20 @@ test "a stretch is played in phrases of 6 or 8, with its notes two beats apart t
     ("Phrases of 6", [80, 114, 148, 182, 216, 250, 80, 114, 148]),
     ("Phrases of 8", [80, 114, 148, 182, 216, 250, 284, 318, 80]),
   )
-  open_players("sky.harp.12.34.stretch", length).click("Play")
+  open_with_length("sky.harp.12.34.stretch", length).click("Play")
   wait(5.5s)
   expect_seeds(:harp, numbers)
   expect are_spaced(heard(:harp), 0.6)
 }
 
 test "a whole arm's phrase begins at the center" {
-  open_players("sky.harp.1.8", "Phrases of 6").click("Play")
+  open_with_length("sky.harp.1.8", "Phrases of 6").click("Play")
   wait(1.5s)
   expect_seeds(:harp, [1, 9, 17, 25, 33, 41, 1])
 }
 
 test "a phrase that reaches the rim starts again with no gap" {
-  open_players("sky.harp.55.55", "Phrases of 8").click("Play")
+  open_with_length("sky.harp.55.55", "Phrases of 8").click("Play")
   wait(9s)
   expect_seeds(:harp, [55, 110, 165, 220, 275, 330, 385, 55])
   expect are_spaced(heard(:harp), 1.05)
@@ -71,7 +70,7 @@ test "a phrase that reaches the rim starts again with no gap" {
 
 test "going round, each phrase is followed by the next arm's, with no time lost" {
   (angle, third) = each(("Golden", [20, 33, 46, 59]), ("Spokes", [7, 20, 33, 46]))
-  tab = open_players("sky.harp.4.13.round", "Phrases of 4")
+  tab = open_with_length("sky.harp.4.13.round", "Phrases of 4")
   for control in [angle, "Play"] { tab.click(control) }
   wait(4s)
   expect_seeds(:harp, [17, 30, 43, 56, 12, 25, 38, 51] + third + [15])
@@ -85,7 +84,7 @@ test "choosing a length starts nobody afresh, though their phrase may be over" {
     ("Phrases of 4", "Full phrases", [107, 128, 149, 170, 191, 44]),
   ]
   (before, after, numbers) = cases[each(0..3)]
-  tab = open_players("sky.harp.2.21.stretch", before)
+  tab = open_with_length("sky.harp.2.21.stretch", before)
   steps = pause_at(tab, numbers[0])
   for control in [after, "Play"] { tab.click(control) }
   wait(2.5s)
@@ -95,9 +94,9 @@ test "choosing a length starts nobody afresh, though their phrase may be over" {
 test "after a pause, the phrase is the one for the angle that's been set" {
   (angle, numbers) =
     each(("137408", [65, 86, 107, 44, 65, 86]), ("137608", [65, 128, 149, 170, 191, 128]))
-  tab = open_players("sky.harp.2.21.stretch", "Phrases of 4")
+  tab = open_with_length("sky.harp.2.21.stretch", "Phrases of 4")
   steps = pause_at(tab, 65)
-  tab.type("Sweep the angle", angle)
+  tab.type(angle_slider, angle)
   tab.click("Play")
   wait(2.5s)
   expect_seeds(:harp, numbers, after: steps)
@@ -106,7 +105,7 @@ test "after a pause, the phrase is the one for the angle that's been set" {
 test "changing the length in the middle of the music moves no note in time, in either rhythm" {
   (rhythm, seconds) = each(("On the beat", 0.3), ("As it grew", 0.24375))
   players = "sky.harp.12.13_mint.mandolin.12.13.stretch_rose.guitar.12.13.round"
-  tab = open_players(players, "Phrases of 4")
+  tab = open_with_length(players, "Phrases of 4")
   for control in [rhythm, "Play"] { tab.click(control) }
   for length in ["Phrases of 8", "Phrases of 6", "Full phrases", "Phrases of 4", "Phrases of 6"] {
     wait(1100ms)
@@ -120,7 +119,7 @@ test "changing the length in the middle of the music moves no note in time, in e
 }
 
 test "a note that's been sent to the speaker isn't called back by a shorter phrase" {
-  tab = open_players("sky.harp.2.21.stretch", "Full phrases")
+  tab = open_with_length("sky.harp.2.21.stretch", "Full phrases")
   tab.click("Play")
 
   // The fifth note is sent after about 1.72 seconds, and is heard after 1.86.
@@ -141,10 +140,7 @@ test "a phrase length is chosen by keyboard, just after the rhythm" {
 }
 
 test "a phrase length is chosen by touch, on a small phone" {
-  tab = open_blank_tab()
-  tab.add_touch_screen()
-  tab.resize(320, 640)
-  tab.visit("/")
+  tab = open_touch_screen(320, 640)
   tab.tap("Phrases of 8")
   expect phrase_choice(tab) == ["8"] and not tab.overflows_horizontally(css("html"))
   expect tab.bounding_boxes(css(".phrase button")).all(box => min(box.width, box.height) >= 24.0)

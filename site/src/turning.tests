@@ -1,4 +1,5 @@
 import test_tabs { BrowserTab, css, open_tab, wait }
+import ./handling { angle_field, angle_slider }
 import ./looking { drawn_seeds }
 import ./reckoning { reckoned_families }
 
@@ -18,10 +19,10 @@ fn turn_with(tab: BrowserTab, control: Control) {
   match control {
     :button => tab.click("+0.1")
     :field => {
-      tab.type("Angle in degrees", "148")
+      tab.type(angle_field, "148")
       tab.press("enter")
     }
-    :slider => tab.type("Sweep the angle", "152800")
+    :slider => tab.type(angle_slider, "152800")
     :landmark => tab.click("Rare")
     :wider_key => tab.press_in("Play", "w")
     :narrower_key => tab.press_in("Play", "n")
@@ -45,7 +46,7 @@ fn open_planted() -> BrowserTab {
 
 fn expect_flower_at(tab: BrowserTab, degrees: F64) {
   wait(1s)  // This lets the address catch up.
-  expect tab.value("Angle in degrees") == "{degrees.to_fixed(3)}°"
+  expect tab.value(angle_field) == "{degrees.to_fixed(3)}°"
   expect tab.value("Melody") == "C F# - Bb3 G5 ?"
   expect tab.texts(css(".family")) == reckoned_families(degrees).map(family => "{family}")
   drawn = drawn_seeds(tab)
@@ -79,7 +80,7 @@ test "every seed keeps its note where a drift turns back" {
   tab = open_tab("/?melody=C+D+E&angle=179.995")
   tab.click("Let it drift")
   wait(1s)
-  expect tab.value("Angle in degrees") == "179.985°" and tab.value("Melody") == "C D E"
+  expect tab.value(angle_field) == "179.985°" and tab.value("Melody") == "C D E"
   notes: List<Text> = ["C4", "D4", "E4"]
   expect drawn_seeds(tab).map(seed => seed.note) == List.filled_by(400, seed => notes[seed % 3])
 }

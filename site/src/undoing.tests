@@ -1,11 +1,10 @@
 import test_tabs { BrowserTab, open_tab }
+import ./handling { angle_field, paste_over, redo, undo }
 import ./looking { planted }
 import ./melody
-import ./melody_panel { paste_over, redo, undo }
 
 with test_tabs
 
-const angle_field = "Angle in degrees"
 const fields: List<Text> = ["Melody", angle_field]
 
 table Button | label: Str {

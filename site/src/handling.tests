@@ -1,0 +1,41 @@
+// Opens the page and works its controls, for tests to share.
+import test_tabs { BrowserTab, open_blank_tab, open_tab }
+import ./listening { chromatic }
+
+pub const angle_field = "Angle in degrees"
+pub const angle_slider = "Sweep the angle"
+
+pub const undo = "ctrl+z"
+pub const redo = "ctrl+shift+z"
+
+// Opens a link with the chromatic melody, so that a pitch tells which seed was played. A low frame
+// rate makes a long wait quick.
+pub fn open_chromatic(rest_of_link: Str) -> BrowserTab {
+  tab = open_tab("/?melody={chromatic}&{rest_of_link}")
+  tab.set_frame_rate(4)
+  tab
+}
+
+// At a tempo of 200, half a beat takes 0.15 seconds.
+pub fn open_players(
+  players: Str,
+  tempo: Int = 200,
+  angle: Str = "137.508",
+  rhythm: Str = "steady",
+  phrase: Str = "full",
+) -> BrowserTab {
+  open_chromatic("arms={players}&tempo={tempo}&angle={angle}&rhythm={rhythm}&phrase={phrase}")
+}
+
+pub fn open_touch_screen(width: Int, height: Int) -> BrowserTab {
+  tab = open_blank_tab()
+  tab.add_touch_screen()
+  tab.resize(width, height)
+  tab.visit("/")
+  tab
+}
+
+pub fn paste_over(tab: BrowserTab, text: Str) {
+  tab.press_in("Melody", "ctrl+a")
+  tab.paste("Melody", text)
+}
