@@ -9,6 +9,7 @@ import subprocess
 import tempfile
 import threading
 import time
+import unittest
 
 PATIENCE_SECONDS = 60
 
@@ -109,8 +110,8 @@ def chromium_command(profile, more_flags):
 
 
 @contextlib.contextmanager
-def browsing(site, *flags):
-    handler = functools.partial(QuietHandler, directory=site)
+def browsing(*flags):
+    handler = functools.partial(QuietHandler, directory=os.environ["SITE"])
     with (
         http.server.ThreadingHTTPServer(("127.0.0.1", 0), handler) as server,
         tempfile.TemporaryDirectory(ignore_cleanup_errors=True) as profile,
@@ -124,3 +125,18 @@ def browsing(site, *flags):
         finally:
             process.terminate()
             server.shutdown()
+
+
+class PageTest(unittest.TestCase):
+    """Its tests share one Chromium, and each closes the tabs that it opened."""
+
+    tab_class = Tab
+
+    @classmethod
+    def setUpClass(cls):
+        cls.browser = cls.enterClassContext(browsing())
+
+    def open(self, address="/", script="", browser=None):
+        tab = self.tab_class(browser or self.browser, address, script)
+        self.addCleanup(tab.close)
+        return tab

@@ -1,6 +1,5 @@
 #!/usr/bin/env -S python3 -B
 """Goes Back and Forward to pages that Chromium has kept alive, where a page test loads afresh."""
-import os
 import random
 import unittest
 
@@ -16,8 +15,8 @@ ARRIVAL = """addEventListener("pageshow", event => setTimeout(() => {
 
 
 class Tab(chromium.Tab):
-    def __init__(self, browser):
-        super().__init__(browser, "/", ARRIVAL)
+    def __init__(self, browser, address, script):
+        super().__init__(browser, address, script + ARRIVAL)
         self.wait_for("window.arrival")
 
     def leave(self, method, **params):
@@ -66,15 +65,8 @@ class Tab(chromium.Tab):
         return self.texts(".earlier button")
 
 
-class RealHistory(unittest.TestCase):
-    @classmethod
-    def setUpClass(cls):
-        cls.browser = cls.enterClassContext(chromium.browsing(os.environ["SITE"]))
-
-    def open(self, browser=None):
-        tab = Tab(browser or self.browser)
-        self.addCleanup(tab.close)
-        return tab
+class RealHistory(chromium.PageTest):
+    tab_class = Tab
 
     def test_your_melodies_stay_listed_through_back_forward_and_reloads(self):
         tab = self.open()
@@ -122,14 +114,12 @@ class RealHistory(unittest.TestCase):
         self.assertEqual(tab.planted(), MEADOW)
 
     def test_any_walk_keeps_every_melody_and_each_page_as_it_was_left(self):
-        forgetful = self.enterContext(
-            chromium.browsing(os.environ["SITE"], "--disable-features=BackForwardCache")
-        )
+        forgetful = self.enterContext(chromium.browsing("--disable-features=BackForwardCache"))
         for browser, arrival in ((self.browser, "kept"), (forgetful, "loaded")):
             arrivals = set()
             for seed in range(3):
                 with self.subTest(arrival=arrival, seed=seed):
-                    arrivals |= self.walk(self.open(browser), random.Random(seed))
+                    arrivals |= self.walk(self.open(browser=browser), random.Random(seed))
             self.assertIn(arrival, arrivals)
 
     def walk(self, tab, dice):

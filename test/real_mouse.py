@@ -1,6 +1,5 @@
 #!/usr/bin/env -S python3 -B
 """Sends the built page what a page test can't: a pen, and a mouse whose release never arrives."""
-import os
 import unittest
 
 import chromium
@@ -20,14 +19,9 @@ def angle(tab):
     return tab.run("document.querySelector('[aria-label=\"Angle in degrees\"]').value")
 
 
-class RealMouse(unittest.TestCase):
-    @classmethod
-    def setUpClass(cls):
-        cls.browser = cls.enterClassContext(chromium.browsing(os.environ["SITE"]))
-
+class RealMouse(chromium.PageTest):
     def open_and_press(self):
-        tab = chromium.Tab(self.browser, "/", "")
-        self.addCleanup(tab.close)
+        tab = self.open()
         mouse(tab, "mousePressed", RIGHT, "left", buttons=1)
         return tab
 
@@ -55,8 +49,7 @@ class RealMouse(unittest.TestCase):
                 self.assertEqual(angle(tab), dragged_to)
 
     def test_a_pen_sets_a_slider_by_a_tap_but_not_by_a_swipe_even_if_nothing_scrolls(self):
-        tab = chromium.Tab(self.browser, "/", "")
-        self.addCleanup(tab.close)
+        tab = self.open()
         box = tab.run("document.querySelector('.tempo input').getBoundingClientRect().toJSON()")
         pen = {"pointerType": "pen", "button": "left", "x": box["right"] - 1}
         for rise, tempo in ((80, "104"), (0, "200")):

@@ -1,6 +1,5 @@
 #!/usr/bin/env -S python3 -B
 """Listens to the samples that the built page sends out through Chromium's Web Audio."""
-import os
 import pathlib
 import unittest
 import urllib.parse
@@ -16,17 +15,10 @@ def recording(tab):
     return hearing.Recording(**tab.run("studio.recording()"))
 
 
-class RealSpeaker(unittest.TestCase):
-    @classmethod
-    def setUpClass(cls):
-        cls.browser = cls.enterClassContext(chromium.browsing(os.environ["SITE"]))
-
-    def open(self, script, **piece):
-        query = urllib.parse.urlencode(piece)
+class RealSpeaker(chromium.PageTest):
+    def open_piece(self, script, **piece):
         source = pathlib.Path(__file__).with_name(script).read_text()
-        tab = chromium.Tab(self.browser, f"/?{query}", source)
-        self.addCleanup(tab.close)
-        return tab
+        return self.open(f"/?{urllib.parse.urlencode(piece)}", source)
 
     def assert_times(self, notes, seconds):
         """Checks how long after the first note each one starts, to within 2 ms."""
@@ -34,12 +26,12 @@ class RealSpeaker(unittest.TestCase):
             self.assertAlmostEqual(note.at - notes[0].at, expected, delta=0.002)
 
     def test_play_makes_a_live_sound_at_the_planted_pitch(self):
-        tab = self.open("microphone.js", melody="A", **SLOW_ARM)
+        tab = self.open_piece("microphone.js", melody="A", **SLOW_ARM)
         tab.click(".play")
         self.assertEqual(hearing.pitch_of(**tab.wait_for("ringingNote()")), 69)
 
     def test_an_arm_is_heard_in_tune_and_in_time_to_the_rim_and_round_again(self):
-        tab = self.open("studio.js", melody="C D E F# - A Bb3 G5 B", **SLOW_ARM)
+        tab = self.open_piece("studio.js", melody="C D E F# - A Bb3 G5 B", **SLOW_ARM)
         tab.run("studio.seconds = 19")
         tab.click(".play")
         tab.run("studio.wait(19000)")
@@ -51,7 +43,7 @@ class RealSpeaker(unittest.TestCase):
         self.assertAlmostEqual(notes[0].at, 0.066, delta=0.002)
 
     def test_each_instrument_sounds_the_same_note_in_its_own_octave(self):
-        tab = self.open("studio.js", melody="A", **SLOW_ARM)
+        tab = self.open_piece("studio.js", melody="A", **SLOW_ARM)
         tab.click(".play")
         for instrument in ["bass", "guitar", "mandolin", "koto"]:
             tab.run("studio.wait(1000)")
@@ -61,13 +53,13 @@ class RealSpeaker(unittest.TestCase):
 
     def test_a_note_comes_from_its_seeds_side_of_the_flower(self):
         for arm, side in [("sky.harp.1.55", "right"), ("sky.harp.2.55", "left")]:
-            tab = self.open("studio.js", melody="A", arms=arm, tempo=105)
+            tab = self.open_piece("studio.js", melody="A", arms=arm, tempo=105)
             tab.click(".play")
             tab.run("studio.wait(9000)")
             self.assertEqual(recording(tab).notes()[-1].side, side)
 
     def test_a_piano_key_sounds_at_once(self):
-        tab = self.open("studio.js")
+        tab = self.open_piece("studio.js")
         tab.click("[aria-label='Add F♯4']")
         tab.run("studio.wait(100)")
         [note] = recording(tab).notes()
@@ -75,7 +67,7 @@ class RealSpeaker(unittest.TestCase):
         self.assertLess(note.at, 0.01)
 
     def test_after_a_stall_the_music_carries_on_without_rushing(self):
-        tab = self.open("studio.js", melody="C D E F G A", **SLOW_ARM)
+        tab = self.open_piece("studio.js", melody="C D E F G A", **SLOW_ARM)
         tab.click(".play")
         for step in ["wait(1000)", "stall(5000)", "wait(6000)"]:
             tab.run(f"studio.{step}")
@@ -84,7 +76,7 @@ class RealSpeaker(unittest.TestCase):
         self.assert_times(notes[1:], [0, 2, 4])
 
     def test_notes_that_fall_in_an_interruption_are_dropped_and_the_rest_keep_time(self):
-        tab = self.open("studio.js", melody="C D E F G A", **SLOW_ARM)
+        tab = self.open_piece("studio.js", melody="C D E F G A", **SLOW_ARM)
         tab.click(".play")
         for step in ["wait(1500)", "interrupt(3500)", "wait(4000)"]:
             tab.run(f"studio.{step}")
@@ -106,7 +98,7 @@ class RealSpeaker(unittest.TestCase):
             with self.subTest(instrument=instrument, angle=angle):
                 arms = "_".join(f"{seat}.{instrument}.1.8" for seat in seats)
                 rhythm, lap = ("free", 23) if angle == 180 else ("steady", 8)
-                tab = self.open("studio.js", arms=arms, angle=angle, rhythm=rhythm, tempo=200)
+                tab = self.open_piece("studio.js", arms=arms, angle=angle, rhythm=rhythm, tempo=200)
                 tab.run(f"studio.seconds = {lap}")
                 tab.click(".play")
                 tab.run(f"studio.wait({lap * 1000})")
