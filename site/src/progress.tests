@@ -1,8 +1,9 @@
-import test_tabs { css, wait }
+// When a player keeps their place, and when they start afresh.
+import test_tabs { css, open_tab, wait }
 import ./angles
 import ./arms { Arm }
-import ./handling { angle_field, angle_slider, open_players }
-import ./listening { FakeSpeaker, chromatic_pitch, expect_seeds, pitches }
+import ./handling { angle_field, angle_slider, open_chromatic, open_players }
+import ./listening { FakeSpeaker, are_spaced, chromatic_pitch, expect_seeds, heard, pitches }
 import ./paths { Path }
 import ./phrases { PhraseLength }
 import ./reckoning { reckoned_next }
@@ -82,6 +83,75 @@ test "regrouped and brought back before their next note, only a Whole arm player
   for control in ["Pause", "Lucas"] { tab.click(control) }
   expect tab.is_visible("Remove arm 2 of 18")
   for control in ["Golden", "Play"] { tab.click(control) }
+  wait(500ms)
+  expect_seeds(:harp, numbers)
+}
+
+test "at a new angle, one player goes on along a longer stretch, and a regrouped one starts afresh" {
+  set_time_limit(120s)
+  tab = open_chromatic("tempo=150")
+  tab.click("Play")
+  wait(2.5s)
+  tab.click("Pause")
+  expect pitches(:mandolin).size == 7
+  harp_notes = pitches(:harp).size
+  tab.click("Spokes")
+  tab.click("Play")
+  wait(2s)
+  expect_seeds(:mandolin, [17, 30, 43, 56, 69, 12, 25, 38, 51, 64])
+  expect_seeds(:harp, [1, 6, 11, 16, 4, 9, 14], after: harp_notes)
+  expect tab.value("Path for arm 1 of 5") == "round"
+  mandolin_notes = pitches(:mandolin).size
+  tab.click("Back to the center")
+  wait(1.5s)
+  expect_seeds(:mandolin, [17, 30, 43], after: mandolin_notes)
+}
+
+test "an arm that's removed and chosen again during a pause starts afresh" {
+  (path, tune) = each((Path.whole, [60, 64, 60]), (Path.stretch, [64, 62, 64]))
+  tab = open_tab("/?melody=C+D+E&arms=sky.harp.1.8.{path.name}")
+  tab.click("Play")
+  wait(400ms)
+  tab.click("Pause")
+  expect tab.count(css(".playhead")) == 1
+  tab.click("Family of 8, clockwise")
+  tab.click("Play arm 1 of 8")
+  tab.click("Play arm 1 of 8")
+  tab.type("Path for arm 1 of 8", path.title)
+  expect tab.count(css(".playhead")) == 0
+  tab.click("Play")
+  wait(200ms)
+  expect pitches(:harp) == tune
+}
+
+test "an old link plays whole arms, and changing one player's path leaves the other's place" {
+  tab = open_chromatic("arms=sky.harp.1.8_mint.mandolin.4.13&tempo=150")
+  tab.click("Play")
+  wait(10.5s)
+  expect_seeds(:harp, List.filled_by(50, step => 1 + 8 * step) + [1, 9])
+  played = pitches(:harp).size
+  tab.type("Path for arm 1 of 8", "Visible stretch")
+  expect tab.count(css(".playhead")) == 1
+  wait(1.5s)
+  expect_seeds(:harp, [9, 17, 25, 9], after: played)
+  expect_seeds(:mandolin, List.filled_by(31, step => 4 + 13 * step))
+  expect are_spaced(heard(:harp), 0.2) and are_spaced(heard(:mandolin), 0.4)
+}
+
+test "a path that's changed and changed back during a pause starts afresh" {
+  tab = open_chromatic("arms=sky.harp.1.8")
+  (path, other, numbers) = each(
+    ("Whole arm", "Visible stretch", [1, 9, 17, 25, 1]),
+    ("Visible stretch", "Round the family", [9, 17, 25, 9, 9]),
+    ("Round the family", "Whole arm", [9, 17, 25, 4, 9]),
+  )
+  tab.type("Path for arm 1 of 8", path)
+  tab.click("Play")
+  wait(1s)
+  tab.click("Pause")
+  for choice in [other, path] { tab.type("Path for arm 1 of 8", choice) }
+  expect tab.count(css(".playhead, .sounding")) == 0
+  tab.click("Play")
   wait(500ms)
   expect_seeds(:harp, numbers)
 }
