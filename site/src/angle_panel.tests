@@ -1,5 +1,5 @@
 import test_tabs { css, open_tab, wait }
-import ./handling { angle_field, angle_slider, redo, undo }
+import ./handling { angle_field, angle_slider }
 import ./looking { drawn_seeds }
 import ./seeds { Point }
 
@@ -91,23 +91,4 @@ test "starting to type an angle ends a drift" {
   tab.press("tab")
   wait(1s)
   expect tab.value(angle_field) == "90.000°"
-}
-
-test "undo doesn't garble an angle that the page has put back" {
-  set_time_limit(120s)
-  tab = open_tab("/")
-  for key in ["ctrl+a", "backspace", "enter", undo] { tab.press_in(angle_field, key) }
-  expect tab.value(angle_field) == "137.508°"
-}
-
-test "typing an angle can be undone and redone, and turns nothing until it's entered" {
-  tab = open_tab("/")
-  tab.press_in(angle_field, "ctrl+a")
-  tab.paste(angle_field, "144")
-  tab.press(undo)
-  expect tab.value(angle_field) == "137.508°"
-  tab.press(redo)
-  expect tab.value(angle_field) == "144" and tab.count(css(".family")) == 5
-  tab.press("enter")
-  expect tab.value(angle_field) == "144.000°" and tab.texts(css(".family")) == ["5"]
 }

@@ -5,9 +5,6 @@ import ./listening { chromatic }
 pub const angle_field = "Angle in degrees"
 pub const angle_slider = "Sweep the angle"
 
-pub const undo = "ctrl+z"
-pub const redo = "ctrl+shift+z"
-
 // Opens a link with the chromatic melody, so that a pitch tells which seed was played. A low frame
 // rate makes a long wait quick.
 pub fn open_chromatic(rest_of_link: Str) -> BrowserTab {

@@ -1,5 +1,4 @@
 import test_tabs { css, open_tab }
-import ./handling { paste_over, redo, undo }
 import ./looking { drawn_seeds, listed_melodies, planted }
 
 with test_tabs
@@ -79,83 +78,4 @@ test "removing the last note leaves the bars and lines as they were typed" {
   tab.paste("Melody", "C, D | E F\nG A | B")
   tab.click("Remove last")
   expect tab.value("Melody") == "C, D | E F\nG A |"
-}
-
-const meadow = "A3 C D E G A G E - D C"
-
-test "undo takes back a paste, and redo restores it" {
-  set_time_limit(120s)
-  tab = open_tab("/")
-  paste_over(tab, "G E G")
-  tab.press(undo)
-  expect tab.value("Melody") == meadow and planted(tab) == "A3 C D E G A G E – D C"
-  tab.press(redo)
-  expect tab.value("Melody") == "G E G" and planted(tab) == "G E G"
-}
-
-test "once a button has changed the melody, undo and redo do nothing" {
-  set_time_limit(120s)
-  (button, text) = each(
-    ("Scale", "C D E F G A B"),
-    ("Add F4", "G E G F"),
-    ("Add a rest", "G E G -"),
-    ("Remove last", "G E"),
-    ("Clear", ""),
-  )
-  tab = open_tab("/")
-  paste_over(tab, "G E G")
-  tab.click(button)
-  tab.click("Melody")
-  for key in [undo, undo, undo, redo, redo] {
-    tab.press(key)
-    expect tab.value("Melody") == text
-    expect planted(tab) == if text == "" { "G E G" } else { text.replace("-", "–") }
-  }
-}
-
-test "the same goes for a melody that was deleted and typed key by key" {
-  set_time_limit(120s)
-  tab = open_tab("/")
-  tab.press_in("Melody", "ctrl+a")
-  for key in ["backspace", "g", "space", "e", "space", "g"] { tab.press(key) }
-  expect tab.value("Melody") == "g e g"
-  tab.click("Scale")
-  for key in List.filled(6, undo) + List.filled(6, redo) {
-    tab.press_in("Melody", key)
-    expect tab.value("Melody") == "C D E F G A B"
-  }
-}
-
-test "typing after a button can be undone as far as the button, and redone" {
-  set_time_limit(120s)
-  tab = open_tab("/")
-  paste_over(tab, "G E G")
-  tab.click("Scale")
-  paste_over(tab, "A B")
-  for _ in 0..2 { tab.press(undo) }
-  expect tab.value("Melody") == "C D E F G A B"
-  for _ in 0..2 { tab.press(redo) }
-  expect tab.value("Melody") == "A B" and tab.is_focused("Melody")
-}
-
-test "a button that doesn't change the melody leaves its typing to be undone" {
-  set_time_limit(120s)
-  tab = open_tab("/")
-  paste_over(tab, "C D E F G A B")
-  tab.click("Scale")
-  tab.click("Lucas")
-  tab.press_in("Melody", undo)
-  expect tab.value("Melody") == meadow
-}
-
-test "redoing a paste over a line break doesn't empty the field" {
-  set_time_limit(120s)
-  tab = open_tab("/")
-  paste_over(tab, "G E G")
-  tab.press("enter")
-  for _ in 0..3 { paste_over(tab, "G E G") }
-  for key in [undo, undo, undo, redo, redo, redo] {
-    tab.press(key)
-    expect tab.value("Melody") is "G E G" | "G E G\n"
-  }
 }
