@@ -1,7 +1,6 @@
-import test_tabs { css, open_tab, wait }
-import ./handling { angle_field, angle_slider }
-import ./looking { drawn_seeds }
-import ./seeds { Point }
+import test_tabs { BrowserTab, css, open_tab, wait }
+import ./handling { Hand, angle_field, angle_slider, drag_to, let_go, take_hold }
+import ./looking { shown_angle }
 
 with test_tabs
 
@@ -40,35 +39,6 @@ test "an angle that can't be used is turned down, with a reason" {
   expect tab.is_visible("Enter an angle from 1° to 180°.")
 }
 
-test "the seeds move with the angle, and every one keeps its note" {
-  tab = open_tab("/")
-  before = drawn_seeds(tab)
-  tab.type(angle_slider, "90000")
-  after = drawn_seeds(tab)
-  expect after[1].point == Point { x: 0.0, y: 1.22 } and after[1].note == "C4"
-  expect after.map(seed => seed.note) == before.map(seed => seed.note)
-}
-
-test "the angle drifts until someone takes it in hand" {
-  tab = open_tab("/")
-  tab.click("Let it drift")
-  wait(1s)
-  expect tab.value(angle_field) == "137.528°"
-  (control, final) =
-    each(("+0.01", "137.538°"), (angle_field, "137.528°"), ("Let it drift", "137.528°"))
-  tab.click(control)
-  wait(1s)
-  expect tab.value(angle_field) == final and not tab.is_checked("Let it drift")
-}
-
-test "a drift turns back at the end of the range" {
-  tab = open_tab("/")
-  tab.type(angle_slider, "179995")
-  tab.click("Let it drift")
-  wait(1s)
-  expect tab.value(angle_field) == "179.985°"
-}
-
 test "tabbing past the angle doesn't end a drift" {
   tab = open_tab("/")
   tab.click("Let it drift")
@@ -91,4 +61,71 @@ test "starting to type an angle ends a drift" {
   tab.press("tab")
   wait(1s)
   expect tab.value(angle_field) == "90.000°"
+}
+
+test "a press on the flower enters what was typed, and the drag goes on from there" {
+  set_time_limit(120s)
+  (typed, pressed, dragged, warnings) =
+    each(("99.5", "99.500°", "99.566°", 0), ("abc", "137.508°", "137.574°", 1))
+  hand = each(Hand.mouse, Hand.finger)
+  tab = open_tab("/")
+  tab.type(angle_field, typed)
+  take_hold(tab, hand)
+  expect tab.value(angle_field) == pressed
+  drag_to(tab, hand, 24.0)
+  let_go(tab, hand)
+  expect tab.value(angle_field) == dragged
+  tab.tap("Play")
+  expect tab.value(angle_field) == dragged
+  expect "{tab.value(angle_slider)}°" == dragged.replace(".", "")
+  expect tab.count(css(".toast"), showing: "Enter an angle from 1° to 180°.") == warnings
+}
+
+type Turner = flower | slider | nudge | landmark
+
+fn turn_by_touch(tab: BrowserTab, turner: Turner) {
+  match turner {
+    :flower => {
+      take_hold(tab, :finger)
+      drag_to(tab, :finger, 24.0)
+      let_go(tab, :finger)
+    }
+    :slider => {
+      tab.finger_down(angle_slider, 100.0, 8.0)
+      tab.finger_move(angle_slider, 200.0, 8.0)
+      tab.finger_up()
+    }
+    :nudge => tab.tap("+0.1")
+    :landmark => tab.tap("Rare")
+  }
+}
+
+// A finger needn't take the focus from the field, which would enter what's there.
+test "whichever control is touched next, an angle that was only typed counts as one that was entered" {
+  set_time_limit(120s)
+  (turner, typed) = (Turner.all[each(0..Turner.all.size)], each("99.5", "abc"))
+  var screens = List<Text>()
+  for is_entered in [true, false] {
+    tab = open_tab("/?arms=")
+    tab.type(angle_field, typed)
+    if is_entered { tab.press("enter") }
+    turn_by_touch(tab, turner)
+    turned = shown_angle(tab)
+    screens.push(tab.screen())
+    tab.tap("As it grew")
+    expect shown_angle(tab) == turned
+    tab.close()
+  }
+
+  expect screens[0] == screens[1]
+}
+
+test "after a drag by touch, even the angle that the field began with can be entered" {
+  set_time_limit(120s)
+  tab = open_tab("/")
+  tab.type(angle_field, "99.5")
+  turn_by_touch(tab, :flower)
+  tab.type(angle_field, "137.508°")
+  tab.press(each("enter", "tab"))
+  expect shown_angle(tab) == 137_508
 }

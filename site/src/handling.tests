@@ -1,6 +1,7 @@
 // Opens the page and works its controls, for tests to share.
-import test_tabs { BrowserTab, open_blank_tab, open_tab }
+import test_tabs { BrowserTab, css, open_blank_tab, open_tab }
 import ./listening { chromatic }
+import ./seeds { Point }
 
 pub const angle_field = "Angle in degrees"
 pub const angle_slider = "Sweep the angle"
@@ -35,4 +36,32 @@ pub fn open_touch_screen(width: Int, height: Int) -> BrowserTab {
 pub fn paste_over(tab: BrowserTab, text: Str) {
   tab.press_in("Melody", "ctrl+a")
   tab.paste("Melody", text)
+}
+
+pub type Hand = mouse | finger
+
+pub fn take_hold(tab: BrowserTab, hand: Hand) {
+  match hand {
+    :mouse => {
+      tab.point_at(css(".head"), 19.0, 0.0)
+      tab.pointer_down()
+    }
+    :finger => tab.finger_down(css(".head"), 19.0, 0.0)
+  }
+}
+
+// The seed in hand is about the 361st, so 24° adds 0.066° to the angle.
+pub fn drag_to(tab: BrowserTab, hand: Hand, degrees: F64) {
+  Point { x, y } = seeds.polar(19.0, degrees)
+  match hand {
+    :mouse => tab.point_at(css(".head"), x, y)
+    :finger => tab.finger_move(css(".head"), x, y)
+  }
+}
+
+pub fn let_go(tab: BrowserTab, hand: Hand) {
+  match hand {
+    :mouse => tab.pointer_up()
+    :finger => tab.finger_up()
+  }
 }

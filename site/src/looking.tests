@@ -1,5 +1,6 @@
 // Reads back what the page shows, for tests to look at.
 import test_tabs { BrowserTab, css }
+import ./handling { angle_slider }
 import ./seeds { Point }
 
 pub data DrawnSeed { note: Text, point: Point }
@@ -37,4 +38,8 @@ pub fn phrase_choice(tab: BrowserTab) -> List<Text> {
 
 pub fn tune_of(tab: BrowserTab, arm: Str) -> Text {
   tab.texts(css(".part[aria-label='{arm}'] li")).join(" ")
+}
+
+pub fn shown_angle(tab: BrowserTab) -> Int {
+  tab.value(angle_slider).to_int() else panic("a slider holds a number")
 }

@@ -1,6 +1,6 @@
-import test_tabs { BrowserTab, css, open_tab, wait }
-import ./handling { angle_field, angle_slider }
-import ./seeds
+import test_tabs { css, open_tab, wait }
+import ./handling { Hand, angle_field, angle_slider, drag_to, take_hold }
+import ./looking { shown_angle }
 
 with test_tabs
 
@@ -78,66 +78,6 @@ test "pointing at a seed previews its whole arm, whatever the phrase length" {
   expect tab.attribute(css(".preview .curve"), "d") == curve
 }
 
-type Hand = mouse | finger
-
-fn take_hold(tab: BrowserTab, hand: Hand) {
-  match hand {
-    :mouse => {
-      tab.point_at(css(".head"), 19.0, 0.0)
-      tab.pointer_down()
-    }
-    :finger => tab.finger_down(css(".head"), 19.0, 0.0)
-  }
-}
-
-// The seed in hand is about the 361st, so 24° adds 0.066° to the angle.
-fn drag_to(tab: BrowserTab, hand: Hand, degrees: F64) {
-  Point { x, y } = seeds.polar(19.0, degrees)
-  match hand {
-    :mouse => tab.point_at(css(".head"), x, y)
-    :finger => tab.finger_move(css(".head"), x, y)
-  }
-}
-
-fn let_go(tab: BrowserTab, hand: Hand) {
-  match hand {
-    :mouse => tab.pointer_up()
-    :finger => tab.finger_up()
-  }
-}
-
-test "a press on the flower enters what was typed, and the drag goes on from there" {
-  set_time_limit(120s)
-  (typed, pressed, dragged, warnings) =
-    each(("99.5", "99.500°", "99.566°", 0), ("abc", "137.508°", "137.574°", 1))
-  hand = each(Hand.mouse, Hand.finger)
-  tab = open_tab("/")
-  tab.type(angle_field, typed)
-  take_hold(tab, hand)
-  expect tab.value(angle_field) == pressed
-  drag_to(tab, hand, 24.0)
-  let_go(tab, hand)
-  expect tab.value(angle_field) == dragged
-  tab.tap("Play")
-  expect tab.value(angle_field) == dragged
-  expect "{tab.value(angle_slider)}°" == dragged.replace(".", "")
-  expect tab.count(css(".toast"), showing: "Enter an angle from 1° to 180°.") == warnings
-}
-
-test "after a drag by touch, even the angle that the field began with can be entered" {
-  set_time_limit(120s)
-  tab = open_tab("/")
-  tab.type(angle_field, "99.5")
-  turn_by_touch(tab, :flower)
-  tab.type(angle_field, "137.508°")
-  tab.press(each("enter", "tab"))
-  expect shown_angle(tab) == 137_508
-}
-
-fn shown_angle(tab: BrowserTab) -> Int {
-  tab.value(angle_slider).to_int() else panic("a slider holds a number")
-}
-
 type Meanwhile = drift | key_before_moving | key_while_moving
 
 test "whatever else turns the flower while it's held, each move goes on from the angle that's shown" {
@@ -158,43 +98,4 @@ test "whatever else turns the flower while it's held, each move goes on from the
   (degrees, change) = if meanwhile is :key_while_moving { (48.0, 67) } else { (24.0, 66) }
   drag_to(tab, hand, degrees)
   expect shown_angle(tab) == before + change
-}
-
-type Turner = flower | slider | nudge | landmark
-
-fn turn_by_touch(tab: BrowserTab, turner: Turner) {
-  match turner {
-    :flower => {
-      take_hold(tab, :finger)
-      drag_to(tab, :finger, 24.0)
-      let_go(tab, :finger)
-    }
-    :slider => {
-      tab.finger_down(angle_slider, 100.0, 8.0)
-      tab.finger_move(angle_slider, 200.0, 8.0)
-      tab.finger_up()
-    }
-    :nudge => tab.tap("+0.1")
-    :landmark => tab.tap("Rare")
-  }
-}
-
-// A finger needn't take the focus from the field, which would enter what's there.
-test "whichever control is touched next, an angle that was only typed counts as one that was entered" {
-  set_time_limit(120s)
-  (turner, typed) = (Turner.all[each(0..Turner.all.size)], each("99.5", "abc"))
-  var screens = List<Text>()
-  for is_entered in [true, false] {
-    tab = open_tab("/?arms=")
-    tab.type(angle_field, typed)
-    if is_entered { tab.press("enter") }
-    turn_by_touch(tab, turner)
-    turned = shown_angle(tab)
-    screens.push(tab.screen())
-    tab.tap("As it grew")
-    expect shown_angle(tab) == turned
-    tab.close()
-  }
-
-  expect screens[0] == screens[1]
 }

@@ -76,6 +76,18 @@ test "a drag does the same, whether it's finished or interrupted" {
   expect_flower_at(tab, if is_finished { 137.908 } else { 137.508 })
 }
 
+test "the angle drifts until someone takes it in hand" {
+  tab = open_tab("/")
+  tab.click("Let it drift")
+  wait(1s)
+  expect tab.value(angle_field) == "137.528°"
+  (control, final) =
+    each(("+0.01", "137.538°"), (angle_field, "137.528°"), ("Let it drift", "137.528°"))
+  tab.click(control)
+  wait(1s)
+  expect tab.value(angle_field) == final and not tab.is_checked("Let it drift")
+}
+
 test "every seed keeps its note where a drift turns back" {
   tab = open_tab("/?melody=C+D+E&angle=179.995")
   tab.click("Let it drift")
