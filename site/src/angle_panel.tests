@@ -31,6 +31,13 @@ test "an angle can be typed, swept or picked" {
   expect tab.texts(css(".family")) == ["7", "11", "18", "29", "47"]
 }
 
+test "Shift and Enter also enter a typed angle" {
+  tab = open_tab("/")
+  tab.type(angle_field, "144")
+  tab.press("shift+enter")
+  expect tab.value(angle_field) == "144.000°" and tab.is_focused(angle_field)
+}
+
 test "an angle that can't be used is turned down, with a reason" {
   tab = open_tab("/")
   tab.type(angle_field, each("", "wide", "222.5"))

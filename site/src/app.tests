@@ -1,9 +1,21 @@
 import test_tabs { BrowserTab, css, open_tab, wait }
 import ./handling { open_players, open_touch_screen }
-import ./listening { FakeSpeaker }
+import ./listening { FakeSpeaker, pitches }
+import ./looking { tune_of }
 import ./speaker { Speaker }
 
 with test_tabs
+
+test "the first tune in README.md is shown and played as it says" with Speaker = FakeSpeaker {} {
+  tab = open_tab("/?melody=C+D+E+F+G+A+B&arms=sky.harp.1.13_mint.guitar.1.8")
+  expect tab.texts(css(".route")) == ["Seeds 1, 14, 27 … 391", "Seeds 1, 9, 17 … 393"]
+  expect tune_of(tab, "arm 1 of 13") == "C B A G F E D"
+  expect tune_of(tab, "arm 1 of 8") == "C D E F G A B"
+  tab.click("Play")
+  wait(4s)
+  expect pitches(:harp)[..7] == [60, 71, 69, 67, 65, 64, 62]
+  expect pitches(:guitar)[..7] == [60, 62, 64, 65, 67, 69, 71]
+}
 
 test "the page fits a phone, a tablet and a laptop, with Play on the first screen" {
   (width, height) = each((360, 700), (820, 1100), (1280, 680))

@@ -1,5 +1,5 @@
 import test_tabs { BrowserTab, css, open_tab }
-import ./handling { angle_slider }
+import ./handling { angle_slider, paste_over }
 import ./listening { whole_arms }
 import ./looking { drawn_seeds, tune_of }
 import ./melody { Melody }
@@ -27,6 +27,17 @@ test "each chosen arm shows its seeds and its tune" {
   expect tune_of(tab, "arm 2 of 21") == "D"
   expect tab.texts(css(".drone"))
     == ["The melody's 7 notes go evenly into 21, so every seed here is the same."]
+}
+
+test "a card remarks on a melody that goes evenly into its family, unless that's a single note" {
+  tab = open_tab("/?melody=C+D&arms=sky.harp.1.8.stretch_mint.bass.1.13.stretch&phrase=4")
+  remark = "The melody's 2 notes go evenly into 8, so every seed here is the same."
+  expect tune_of(tab, "arm 1 of 8") == "C" and tune_of(tab, "arm 1 of 13") == "D C"
+  expect tab.texts(css(".part[aria-label='arm 1 of 8'] .drone")) == [remark]
+  expect tab.count(css(".drone")) == 1
+  paste_over(tab, "C")
+  expect tune_of(tab, "arm 1 of 8") == "C" and tune_of(tab, "arm 1 of 13") == "C"
+  expect tab.count(css(".drone")) == 0
 }
 
 test "an arm's button switches it on and off" {
@@ -84,6 +95,12 @@ test "with no arms left, the page says how to choose one" {
   tab = open_tab("/")
   for arm in quartet { tab.click("Remove {arm}") }
   expect tab.is_visible("No arms are chosen. Pick a number above, or a seed in the flower.")
+}
+
+test "when a card goes with the focus in it, the panel takes the focus" {
+  tab = open_tab("/")
+  tab.press_in("Remove arm 4 of 13", "enter")
+  expect tab.is_focused(css("[aria-labelledby=ensemble-title]"))
 }
 
 test "a tune's octaves can be read without a mouse" {

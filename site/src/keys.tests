@@ -13,6 +13,16 @@ test "keys play and nudge, except while a melody is being typed" {
   expect tab.is_visible("Pause") and tab.value(angle_field) == "137.518°"
 }
 
+test "a nudge by key stops at the end of the range, and the next goes on from there" {
+  tab = open_tab("/")
+  tab.type(angle_field, "179.995")
+  tab.press("enter")
+  tab.press_in("Play", "w")
+  expect tab.value(angle_field) == "180.000°"
+  tab.press("n")
+  expect tab.value(angle_field) == "179.990°"
+}
+
 test "holding the play key doesn't pause again" {
   tab = open_tab("/")
   tab.key_down("p")

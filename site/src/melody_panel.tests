@@ -1,4 +1,5 @@
 import test_tabs { css, open_tab }
+import ./handling { paste_over }
 import ./looking { drawn_seeds, listed_melodies, planted }
 
 with test_tabs
@@ -38,6 +39,16 @@ test "the keys stop when the melody is full" {
   tab.paste("Melody", "C ".repeat(31))
   tab.click("Add D4")
   expect tab.is_disabled("Add D4") and tab.is_disabled("Add a rest")
+}
+
+test "a melody that's one note too long is planted once that note is removed" {
+  tab = open_tab("/")
+  paste_over(tab, List.filled(33, "C").join(" "))
+  expect tab.has_text(css("#melody-advice"), "That's 33 notes, and there's room for 32.")
+  expect planted(tab) == "A3 C D E G A G E – D C"
+  tab.click("Remove last")
+  expect planted(tab) == List.filled(32, "C").join(" ")
+  expect tab.count(css(".keyboard button")) == 18 and tab.count(css(".keyboard [disabled]")) == 18
 }
 
 test "a preset replaces the melody, even one with a mistake" {

@@ -49,6 +49,21 @@ test "a damaged link still opens a flower" {
   expect tab.count(css(".part")) == 4
 }
 
+test "a link's tempo is used only if it's from 50 to 200" {
+  (given, opened) = each((49, 104), (50, 50), (200, 200), (201, 104))
+  expect open_tab("/?tempo={given}").is_visible("{opened} beats a minute")
+}
+
+test "the address is filled in once the page differs from a fresh one, and not before" {
+  (link, is_filled_in) = each(("/", false), ("/?tempo=104", false), ("/?tempo=72", true))
+  tab = open_tab(link)
+  wait(1s)
+  expect (tab.address() != link) == is_filled_in
+  tab.click("Clear")
+  wait(1s)
+  expect tab.address().starts_with("/?melody=A3%20C%20D")
+}
+
 test "a reload during a drift keeps the piece" {
   tab = open_tab("/")
   tab.click("Let it drift")
@@ -68,6 +83,26 @@ test "a reload keeps a melody that still has a mistake in it" {
   tab.reload()
   expect tab.value("Melody") == "C H D E F G A B"
   expect tab.texts(css(".melody .notes li")) == ["C"]
+}
+
+test "a reload keeps an empty field and the melody that's still planted, and sets nothing aside" {
+  tab = open_tab("/")
+  tab.click("Clear")
+  tab.reload()
+  expect tab.value("Melody") == "" and planted(tab) == "A3 C D E G A G E – D C"
+  expect tab.has_text(css("#melody-advice"), "Type at least one note, such as C.")
+  expect tab.count(css(".earlier")) == 0
+}
+
+test "a reload keeps the arms as they were chosen, so turning back still restores them" {
+  tab = open_tab("/?melody=C+D+E&arms=sky.harp.1.8.round_mint.koto.2.21.stretch&phrase=6")
+  tab.click("Lucas")
+  tab.reload()
+  expect tab.texts(css(".part h3")) == ["arm 1 of 7", "arm 2 of 18"]
+  expect tab.texts(css(".route")) == ["Seeds 8, 15, 22", "Seeds 20, 38, 56 … 110"]
+  tab.click("Golden")
+  expect tab.texts(css(".part h3")) == ["arm 1 of 8", "arm 2 of 21"]
+  expect tab.texts(css(".route")) == ["Seeds 9, 17, 25", "Seeds 44, 65, 86 … 149"]
 }
 
 test "a reload keeps a change that the address hasn't caught up with" {
@@ -268,4 +303,17 @@ test "the one visit that a tab used to have gives its melodies to any link, and 
   set_aside(tab, "F", "Scale")
   tab.reload()
   expect listed_melodies(tab) == ["G A", "B", "F"]
+}
+
+test "the melodies in that visit are listed before any that were stored since" {
+  tab = open_tab("/")
+  for text in ["F", "B"] { set_aside(tab, text, "Scale") }
+  stored = `{"tune":"C D","angle":"137.508","arms":"","tempo":"72","rhythm":"free","phrase":"6"}`
+  rest = `"melody_text":"C D H","earlier_melodies":["G A","B"]`
+  wait(1s)
+  tab.store(:session, "visit", "\{\"address\":\"{tab.address()}\",\"piece\":{stored},{rest}}")
+  for _ in 0..2 {
+    tab.reload()
+    expect listed_melodies(tab) == ["G A", "B", "F"] and phrase_choice(tab) == ["6"]
+  }
 }
