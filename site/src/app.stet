@@ -13,9 +13,9 @@ import ./performance { Performance }
 import ./playback
 import ./picture { Caption, Picture }
 import ./progress
-import ./shelf
 import ./spiral_panel { SpiralPanel }
 import ./sunflower { Sunflower }
+import ./your_melodies
 
 with Speaker = WebAudio {}
 
@@ -36,8 +36,8 @@ claim never uses Speaker.play except [playback.send, playback.audition]
 // No change of angle, melody, players or phrase length sends everyone back to the center.
 claim never uses progress.rewind except [RewindButton]
 
-// "Your melodies" are stored only by share, which claims that it leaves none out.
-claim never uses shelf.store except [shelf.share]
+// "Your melodies" are stored only by merge_with_stored, which claims that it leaves none out.
+claim never uses your_melodies.store except [your_melodies.merge_with_stored]
 
 view Page() {
   <main class="dark" on.keydown={keys.press(event)}>

@@ -5,6 +5,7 @@ import ./notes { Note }
 import ./seeds { Seed }
 import ./spirals { Family }
 import ./sunflower { Sunflower }
+import ./your_melodies
 
 const first_melody = melody.parse(Preset.meadow.notes)
 
@@ -17,9 +18,6 @@ pub var mistake: Mistake? = none
 
 // This counts the changes to the text that weren't made in its field.
 pub var rewrites = 0
-
-// These are someone's own melodies that a button has replaced, as they were typed.
-pub var earlier_melodies = List<Text>()
 
 // The choice is remembered while its family is away, so turning back brings it back.
 var wanted_family: Family = 21
@@ -58,23 +56,11 @@ pub fn replace_melody(text: Str) {
   // No melody of someone's own is lost, whether it's in the field or was replaced before.
   claim (old @melody_text).is_blank()
     or (any preset: Preset { preset.notes == old @melody_text })
-    or @earlier_melodies.has(old @melody_text)
-  claim every earlier in old @earlier_melodies { @earlier_melodies.has(earlier) }
+    or your_melodies.listed.has(old @melody_text)
+  claim every earlier in old your_melodies.listed { your_melodies.listed.has(earlier) }
 
-  is_own = not @melody_text.is_blank() and Preset.all.all(preset => preset.notes != @melody_text)
-  if is_own { set_aside(@melody_text) }
+  your_melodies.set_aside(@melody_text)
   write_melody(text)
-}
-
-fn set_aside(take text: Text) {
-  if not @earlier_melodies.has(text) { @earlier_melodies.push(text) }
-}
-
-pub fn set_aside_all(texts: [Text]) {
-  claim every text in texts { @earlier_melodies.has(text) }
-  claim every earlier in old @earlier_melodies { @earlier_melodies.has(earlier) }
-
-  for text in texts { set_aside(text) }
 }
 
 pub fn add_note(note: Note) { write_melody(melody.with_note(@melody_text, note)) }

@@ -65,3 +65,9 @@ pub fn let_go(tab: BrowserTab, hand: Hand) {
     :finger => tab.finger_up()
   }
 }
+
+// Types a melody and presses a preset, which puts that melody under "Your melodies".
+pub fn type_and_replace(tab: BrowserTab, text: Str, preset: Str) {
+  tab.type("Melody", text)
+  tab.click(preset)
+}

@@ -6,6 +6,7 @@ import ./note_row { NoteRow }
 import ./notes { Note }
 import ./playback
 import ./undoing
+import ./your_melodies
 
 pub view MelodyPanel() {
   // These are the only controls that may change the notes, so none of them may change the angle.
@@ -40,7 +41,7 @@ pub view MelodyPanel() {
     // These grow with the melody. They come last, so that the keys don't move under a finger.
     <MelodyField/>
     <NoteRow label="The planted melody" tune={garden.flower.melody}/>
-    <EarlierMelodies/>
+    <YourMelodies/>
   </section>
 }
 
@@ -62,11 +63,11 @@ view Presets() {
   </div>
 }
 
-view EarlierMelodies() {
-  if garden.earlier_melodies.is_empty() { return }
+view YourMelodies() {
+  if your_melodies.listed.is_empty() { return }
   <div class="choices earlier" role="group" aria-labelledby="earlier-title">
     <span id="earlier-title" class="hint">"Your melodies:"</span>
-    for text in garden.earlier_melodies {
+    for text in your_melodies.listed {
       <button
         aria-label="Bring back {text}"
         aria-pressed={garden.melody_text == text}

@@ -1,6 +1,6 @@
 import test_tabs { css, open_tab }
 import ./handling { paste_over }
-import ./looking { drawn_seeds, listed_melodies, planted }
+import ./looking { drawn_seeds, planted }
 
 with test_tabs
 
@@ -57,30 +57,6 @@ test "a preset replaces the melody, even one with a mistake" {
   tab.click("Scale")
   expect tab.value("Melody") == "C D E F G A B" and planted(tab) == "C D E F G A B"
   expect tab.attribute("Melody", "aria-invalid") == "false"
-}
-
-test "trying a preset, or a slip on Clear, doesn't lose someone's own melody" {
-  tab = open_tab("/")
-  tab.type("Melody", "G3 E | D C")
-  tab.click(each("Sakura", "Clear"))
-  tab.click("Scale")
-  tab.click("Bring back G3 E | D C")
-  expect tab.value("Melody") == "G3 E | D C"
-  expect drawn_seeds(tab)[..5].map(seed => seed.note) == ["G3", "E4", "D4", "C4", "G3"]
-}
-
-test "each of someone's own melodies is kept once, for as long as the tab is open" {
-  tab = open_tab("/")
-  tab.click("Scale")
-  for text in ["C D", "E F ?", "C D"] {
-    tab.type("Melody", text)
-    tab.click("Sakura")
-  }
-
-  tab.type("Melody", "G A")
-  tab.click("Bring back C D")
-  tab.visit("/?melody=B")
-  expect listed_melodies(tab) == ["C D", "E F ?", "G A"]
 }
 
 test "removing the last note leaves the bars and lines as they were typed" {

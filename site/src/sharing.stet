@@ -14,6 +14,7 @@ import ./phrases
 import ./playback
 import ./rhythms { Rhythm, Tempo }
 import ./turning
+import ./your_melodies
 
 // The piece, as it's written in a link. One that was stored before there were phrases has none.
 data Piece { tune: Text, angle: Text, arms: Text, tempo: Text, rhythm: Text, phrase: Text = "" }
@@ -101,7 +102,7 @@ fn adopt_old_visit() {
   text = Storage.get(:session, old_visit_key) else return
   found = json.try_decode<OldVisit>(text) else return
   _ = Storage.set(:session, old_visit_key, none)
-  garden.set_aside_all(found.earlier_melodies)
+  your_melodies.add_first(found.earlier_melodies)
   if found.address == router.url { _ = Storage.set(:session, visit_key(), text) }
 }
 

@@ -1,5 +1,5 @@
 import test_tabs { BrowserTab, css, open_tab, wait }
-import ./handling { angle_field }
+import ./handling { angle_field, type_and_replace }
 import ./listening { FakeSpeaker }
 import ./looking { listed_melodies, phrase_choice, planted }
 import ./speaker { Speaker }
@@ -134,25 +134,6 @@ test "if the tab's storage fills up, a reload still has what's in the address" {
   expect tab.value("Melody") == "C D"
 }
 
-fn set_aside(tab: BrowserTab, text: Str, preset: Str) {
-  tab.type("Melody", text)
-  tab.click(preset)
-}
-
-// Back and Forward load the page afresh here. test/real_history.py tries pages that are kept alive.
-test "your melodies stay listed through Back, Forward and reloads" {
-  tab = open_tab("/")
-  tab.visit("/?melody=C+D")
-  set_aside(tab, "G F# Bb3 - E5", "Scale")
-  tab.back()
-  expect listed_melodies(tab) == ["G F# Bb3 - E5"]
-  set_aside(tab, "A B", "Twinkle")
-  for is_reload in [true, false, true] {
-    if is_reload { tab.reload() } else { tab.forward() }
-    expect listed_melodies(tab) == ["G F# Bb3 - E5", "A B"]
-  }
-}
-
 test "a reload after Back keeps the text that was left there" {
   tab = open_tab("/")
   tab.type("Melody", "")
@@ -184,16 +165,6 @@ test "two pages with one address each keep their own text" {
   expect tab.value("Melody") == "H"
   tab.forward()
   expect tab.value("Melody") == "X"
-}
-
-test "your melodies outlast the tab's storage filling up" {
-  tab = open_tab("/")
-  set_aside(tab, "C D", "Scale")
-  tab.set_storage_full(true)
-  tab.click("Twinkle")
-  wait(1s)
-  tab.reload()
-  expect listed_melodies(tab) == ["C D"]
 }
 
 type Step =
@@ -300,14 +271,14 @@ test "the one visit that a tab used to have gives its melodies to any link, and 
   tab.store(:session, "visit", "\{\"address\":\"/\",\"piece\":{stored},{rest}}")
   tab.visit("/?melody=E")
   expect tab.value("Melody") == "E" and listed_melodies(tab) == ["G A", "B"]
-  set_aside(tab, "F", "Scale")
+  type_and_replace(tab, "F", "Scale")
   tab.reload()
   expect listed_melodies(tab) == ["G A", "B", "F"]
 }
 
 test "the melodies in that visit are listed before any that were stored since" {
   tab = open_tab("/")
-  for text in ["F", "B"] { set_aside(tab, text, "Scale") }
+  for text in ["F", "B"] { type_and_replace(tab, text, "Scale") }
   stored = `{"tune":"C D","angle":"137.508","arms":"","tempo":"72","rhythm":"free","phrase":"6"}`
   rest = `"melody_text":"C D H","earlier_melodies":["G A","B"]`
   wait(1s)
