@@ -15,6 +15,7 @@ import ./picture { Caption, Picture }
 import ./progress
 import ./spiral_panel { SpiralPanel }
 import ./sunflower { Sunflower }
+import ./writing
 import ./your_melodies
 
 with Speaker = WebAudio {}
@@ -23,8 +24,9 @@ with Speaker = WebAudio {}
 // that. Only the melody's own controls, and the link that the page is opened with, plant any notes.
 claim never uses Sunflower.turn_to except [garden.set_angle]
 claim never uses Sunflower.new except [garden.first_flower, Sunflower.turn_to]
-claim never uses Sunflower.plant except [garden.write_melody]
-claim never uses garden.write_melody except [MelodyPanel, sharing.load]
+claim never uses Sunflower.plant except [garden.plant]
+claim never uses garden.plant except [writing.write]
+claim never uses writing.write except [MelodyPanel, sharing.load]
 claim never uses sharing.load except [sharing.keep_piece]
 
 // Nothing on the page goes around play_tick, whose claims say what's played. The piano keys are the

@@ -6,6 +6,7 @@ import ./note_row { NoteRow }
 import ./notes { Note }
 import ./playback
 import ./undoing
+import ./writing
 import ./your_melodies
 
 pub view MelodyPanel() {
@@ -13,14 +14,14 @@ pub view MelodyPanel() {
   claim never uses garden.set_angle
 
   // Whatever isn't typing, or a single note, has to keep the melody that it replaces.
-  claim never uses garden.write_melody except [
+  claim never uses writing.write except [
     MelodyField,
-    garden.add_note,
-    garden.remove_last_note,
-    garden.replace_melody,
+    writing.add_note,
+    writing.remove_last_note,
+    writing.replace_melody,
   ]
 
-  live written = melody.words(garden.melody_text).size
+  live written = melody.words(writing.text).size
   live is_full = @written >= melody.most_notes
 
   <section class="panel melody" aria-labelledby="melody-title">
@@ -28,13 +29,13 @@ pub view MelodyPanel() {
     <Presets/>
     <Keyboard disabled={@is_full} on.press={play_in(value)}/>
     <div class="edits">
-      <button class="ghost small" disabled={@is_full} on.click={garden.add_note(:rest)}>
+      <button class="ghost small" disabled={@is_full} on.click={writing.add_note(:rest)}>
         "Add a rest"
       </button>
-      <button class="ghost small" disabled={@written == 0} on.click={garden.remove_last_note()}>
+      <button class="ghost small" disabled={@written == 0} on.click={writing.remove_last_note()}>
         "Remove last"
       </button>
-      <button class="ghost small" disabled={@written == 0} on.click={garden.replace_melody("")}>
+      <button class="ghost small" disabled={@written == 0} on.click={writing.replace_melody("")}>
         "Clear"
       </button>
     </div>
@@ -46,7 +47,7 @@ pub view MelodyPanel() {
 }
 
 fn play_in(note: Note) {
-  garden.add_note(note)
+  writing.add_note(note)
   playback.audition(note)
 }
 
@@ -54,8 +55,8 @@ view Presets() {
   <div class="choices" role="group" aria-label="Melodies to try">
     for preset in Preset.all {
       <button
-        aria-pressed={garden.melody_text == preset.notes}
-        on.click={garden.replace_melody(preset.notes)}
+        aria-pressed={writing.text == preset.notes}
+        on.click={writing.replace_melody(preset.notes)}
       >
         {preset.title}
       </button>
@@ -70,8 +71,8 @@ view YourMelodies() {
     for text in your_melodies.listed {
       <button
         aria-label="Bring back {text}"
-        aria-pressed={garden.melody_text == text}
-        on.click={garden.replace_melody(text)}
+        aria-pressed={writing.text == text}
+        on.click={writing.replace_melody(text)}
       >
         <span>{text}</span>
       </button>
@@ -83,25 +84,38 @@ view MelodyField() {
   // Chromium can garble even plain typing as it undoes it, if that ended in a line break.
   var past = undoing.Past()
 
-  fn take_input(input: EventHandle, text: Str) {
-    if @past.admit(input, garden.melody_text, text) { garden.write_melody(text, is_typed: true) }
+  // A browser's undo steps fit only the text that was typed, and would garble any other. So a text
+  // that comes from elsewhere gets a new field, which has no steps.
+  var text_in_field = writing.text
+  var field_number = 0
+
+  task renew_field {
+    restart on writing.text
+
+    if writing.text == @text_in_field { return }
+    @text_in_field = writing.text
+    @field_number += 1
   }
 
-  // A browser's undo steps fit only the text that was typed, and would garble any other. A new key
-  // gives a new field, which has none.
+  fn take_input(input: EventHandle, typed: Str) {
+    if not @past.admit(input, writing.text, typed) { return }
+    @text_in_field = typed
+    writing.write(typed)
+  }
+
   <textarea
-    key={garden.rewrites}
+    key={@field_number}
     aria-label="Melody"
     aria-describedby="melody-advice"
-    aria-invalid={garden.mistake is not none}
+    aria-invalid={writing.mistake is not none}
     rows="1"
     spellcheck="false"
     autocomplete="off"
-    value={garden.melody_text}
+    value={writing.text}
     on.input={take_input(event.handle, value)}
   ></textarea>
-  <p id="melody-advice" class="hint" class.mistake={garden.mistake is not none} role="status">
-    match garden.mistake {
+  <p id="melody-advice" class="hint" class.mistake={writing.mistake is not none} role="status">
+    match writing.mistake {
       some(mistake) => "{mistake.advice()} The melody below is still planted."
       none => "Type notes such as C, F# or Bb3, with spaces between. A dash is a rest."
     }

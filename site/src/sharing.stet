@@ -14,6 +14,7 @@ import ./phrases
 import ./playback
 import ./rhythms { Rhythm, Tempo }
 import ./turning
+import ./writing
 import ./your_melodies
 
 // The piece, as it's written in a link. One that was stored before there were phrases has none.
@@ -39,7 +40,7 @@ live piece = Piece {
   phrase: band.phrase_length.word(),
 }
 
-live visit = Visit { address: router.url, piece: @piece, melody_text: garden.melody_text }
+live visit = Visit { address: router.url, piece: @piece, melody_text: writing.text }
 
 var is_loaded = false
 
@@ -64,7 +65,7 @@ fn piece_in_address() -> Piece {
 
 // A link may have been cut short or edited, so this skips whatever it can't read.
 fn open(given: Piece) {
-  garden.write_melody(given.tune)
+  writing.write(given.tune)
   band.seat_all(lineup.parse(given.arms))
   band.set_phrase_length(phrases.parse(given.phrase))
   if angles.parse(given.angle) is some(angle) { turning.turn_to(angle) }
@@ -111,7 +112,7 @@ fn load() {
   last = last_visit() else return open(piece_in_address())
   if last.address == router.url or is_return() {
     open(last.piece)
-    garden.write_melody(last.melody_text)
+    writing.write(last.melody_text)
   } else {
     open(piece_in_address())
   }
