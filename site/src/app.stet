@@ -1,10 +1,11 @@
 import widgets/toasts
 import widgets/tooltips
-import ./sharing { ShareButton }
+import ./sharing
 import ./speaker { Speaker }
 import ./transport { RewindButton, Transport }
 import ./web_audio { WebAudio }
 import ./angle_panel { AnglePanel }
+import ./copy_link { CopyLink }
 import ./ensemble_panel { EnsemblePanel }
 import ./garden
 import ./keys
@@ -51,7 +52,7 @@ view Page() {
     <div class="planting">
       <MelodyPanel/>
       <AnglePanel/>
-      <footer class="row"><ShareButton/><keys.Legend/></footer>
+      <footer class="row"><CopyLink/><keys.Legend/></footer>
     </div>
     <div class="playing"><SpiralPanel/><EnsemblePanel/></div>
     <toasts.ToastList/>
