@@ -1,6 +1,5 @@
 import widgets/toasts
 import widgets/tooltips
-import ./sharing
 import ./speaker { Speaker }
 import ./transport { RewindButton, Transport }
 import ./web_audio { WebAudio }
@@ -10,6 +9,7 @@ import ./ensemble_panel { EnsemblePanel }
 import ./garden
 import ./keys
 import ./melody_panel { MelodyPanel }
+import ./opening
 import ./performance { Performance }
 import ./playback
 import ./picture { Caption, Picture }
@@ -22,13 +22,12 @@ import ./your_melodies
 with Speaker = WebAudio {}
 
 // No way of changing the angle changes a seed's note. They all go through set_angle, which claims
-// that. Only the melody's own controls, and the link that the page is opened with, plant any notes.
+// that. Only the melody's own controls, and opening the page, plant any notes.
 claim never uses Sunflower.turn_to except [garden.set_angle]
 claim never uses Sunflower.new except [garden.first_flower, Sunflower.turn_to]
 claim never uses Sunflower.plant except [garden.plant]
 claim never uses garden.plant except [writing.write]
-claim never uses writing.write except [MelodyPanel, sharing.load]
-claim never uses sharing.load except [sharing.keep_piece]
+claim never uses writing.write except [MelodyPanel, opening.open_page]
 
 // Nothing on the page goes around play_tick, whose claims say what's played. The piano keys are the
 // only other sound.

@@ -1,6 +1,9 @@
 // The page's address holds the piece, so it can be bookmarked or sent to a friend.
 import router
 import ./pieces { Piece }
+import ./visits
+
+var last_followed = visits.present
 
 // Whatever is missing from the address is taken from `defaults`.
 pub fn piece_in_address(defaults: Piece) -> Piece {
@@ -21,9 +24,18 @@ pub fn update_address() {
   )
 }
 
+// The address is left as it was opened until something differs from a fresh page.
+task follow_changes {
+  restart on visits.present
+
+  if visits.present == @last_followed { return }
+  @last_followed = visits.present
+  update_address_soon()
+}
+
 // Browsers limit how often an address may change. This can't wait for the piece to settle, since a
 // drift never does.
-pub action update_address_soon() {
+action update_address_soon() {
   skip if running
 
   await sleep(400ms)

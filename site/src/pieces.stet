@@ -11,8 +11,8 @@ import ./rhythms { Rhythm, Tempo }
 import ./turning
 import ./writing
 
-// The piece, as it's written in a link. One that was stored before there were phrases has none.
-pub data Piece { tune: Text, angle: Text, arms: Text, tempo: Text, rhythm: Text, phrase: Text = "" }
+// Each field is as it's written in a link.
+pub data Piece { tune: Text, angle: Text, arms: Text, tempo: Text, rhythm: Text, phrase: Text }
 Piece is Json
 
 // The piece that the page has now.

@@ -1,9 +1,9 @@
 import test_tabs { BrowserTab, css, open_tab, wait }
-import ./handling { angle_field, type_and_replace }
+import ./handling { angle_field }
 import ./listening { FakeSpeaker }
-import ./looking { listed_melodies, phrase_choice, planted }
+import ./looking { planted }
 import ./speaker { Speaker }
-import ./rhythms
+import ./rhythms { Tempo }
 
 with test_tabs
 
@@ -57,35 +57,6 @@ test "a reload keeps the arms as they were chosen, so turning back still restore
   expect tab.texts(css(".route")) == ["Seeds 9, 17, 25", "Seeds 44, 65, 86 … 149"]
 }
 
-test "a reload keeps a change that the address hasn't caught up with" {
-  tab = open_tab("/")
-  tab.type("Melody", "C D E")
-  tab.reload()
-  expect tab.value("Melody") == "C D E"
-  wait(1s)
-  expect tab.address().starts_with("/?melody=C%20D%20E&")
-}
-
-test "another link that's opened in the same tab shows its own piece" {
-  tab = open_tab("/")
-  tab.type("Melody", "C H D")
-  tab.visit("/?melody=F+G")
-  expect tab.value("Melody") == "F G"
-  tab.visit("/")
-  expect tab.attribute("Meadow", "aria-pressed") == "true"
-}
-
-test "if the tab's storage fills up, a reload still has what's in the address" {
-  tab = open_tab("/")
-  tab.type("Melody", "C D H")
-  wait(1s)
-  tab.set_storage_full(true)
-  tab.click("Remove last")
-  wait(1s)
-  tab.reload()
-  expect tab.value("Melody") == "C D"
-}
-
 test "a reload after Back keeps the text that was left there" {
   tab = open_tab("/")
   tab.type("Melody", "")
@@ -125,7 +96,7 @@ type Step =
   | clear
   | nudge
   | choose_arm
-  | set_tempo(rhythms.Tempo)
+  | set_tempo(Tempo)
   | free
   | shorten
   | linger
@@ -159,40 +130,4 @@ test "whatever has been made, a reload shows the same page" (steps: Steps)
   before = all_but_address(tab)
   tab.reload()
   expect all_but_address(tab) == before
-}
-
-test "a visit that was stored before there were phrases still opens" {
-  tab = open_tab("/?phrase=4")
-  wait(1s)
-  stored = `{"tune":"C D","angle":"137.508","arms":"sky.harp.1.8","tempo":"72","rhythm":"free"}`
-  rest = `"melody_text":"C D H","earlier_melodies":[]`
-  tab.store(:session, "visit", "\{\"address\":\"{tab.address()}\",\"piece\":{stored},{rest}}")
-  tab.reload()
-  expect tab.value("Melody") == "C D H" and tab.value("Tempo") == "72"
-  expect phrase_choice(tab) == ["Full"]
-}
-
-test "the one visit that a tab used to have gives its melodies to any link, and its piece to none" {
-  tab = open_tab("/")
-  stored = `{"tune":"C D","angle":"137.508","arms":"","tempo":"72","rhythm":"free"}`
-  rest = `"melody_text":"C D H","earlier_melodies":["G A","B"]`
-  tab.store(:session, "visit", "\{\"address\":\"/\",\"piece\":{stored},{rest}}")
-  tab.visit("/?melody=E")
-  expect tab.value("Melody") == "E" and listed_melodies(tab) == ["G A", "B"]
-  type_and_replace(tab, "F", "Scale")
-  tab.reload()
-  expect listed_melodies(tab) == ["G A", "B", "F"]
-}
-
-test "the melodies in that visit are listed before any that were stored since" {
-  tab = open_tab("/")
-  for text in ["F", "B"] { type_and_replace(tab, text, "Scale") }
-  stored = `{"tune":"C D","angle":"137.508","arms":"","tempo":"72","rhythm":"free","phrase":"6"}`
-  rest = `"melody_text":"C D H","earlier_melodies":["G A","B"]`
-  wait(1s)
-  tab.store(:session, "visit", "\{\"address\":\"{tab.address()}\",\"piece\":{stored},{rest}}")
-  for _ in 0..2 {
-    tab.reload()
-    expect listed_melodies(tab) == ["G A", "B", "F"] and phrase_choice(tab) == ["6"]
-  }
 }
