@@ -16,6 +16,9 @@ pub fn Arm.has(self, seed: Seed) -> Bool { seed % @family == @first }
 // The next seed outward, or none at the rim.
 pub fn Arm.after(self, seed: Seed) -> Seed? { Seed.of(seed + @family) }
 
+// How many steps it is from the arm's first seed to this one.
+pub fn Arm.step_of(self, seed: Seed) -> Int { seed / @family }
+
 // How many steps it is from the arm's first seed to its last.
 pub fn Arm.last_step(self) -> Size { (seed_count - 1 - @first) / @family }
 

@@ -17,6 +17,11 @@ pub table Seat | color: Literal | instrument: Instrument {
 // A player who goes round the family keeps this arm as their own, wherever they've got to.
 pub data Part { key seat: Seat, instrument: Instrument, arm: Arm, path: Path }
 
+// A player's place means something only while these stay the same, whatever their instrument.
+pub fn Part.has_arm_and_path_of(self, other: Part) -> Bool {
+  @arm == other.arm and @path == other.path
+}
+
 pub spec fn have_own_seats(parts: [Part]) -> Bool {
   every later in 0..parts.size {
     every earlier in 0..later { parts[earlier].seat != parts[later].seat }

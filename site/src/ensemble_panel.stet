@@ -21,25 +21,25 @@ pub view EnsemblePanel() {
 }
 
 view PartCard(part: Part) {
-  live span = lights.span(part)
+  live phrase = lights.phrase_of(part)
   live length = garden.flower.melody.size
 
   <article class="part" style.--seat={part.seat.color} aria-label={part.arm.title()}>
     <header>
       <div class="about">
         <h3>{part.arm.title()}</h3>
-        if @span is some(span) {
+        if @phrase is some(phrase) {
           if part.path is :round {
-            <p class="hint present">"Now on arm {span.arm.first + 1}"</p>
+            <p class="hint present">"Now on arm {phrase.arm.first + 1}"</p>
           }
-          <p class="hint route">"Seeds {span.route()}"</p>
+          <p class="hint route">"Seeds {phrase.route()}"</p>
         } else {
           <p class="hint route">"No stretch at this angle"</p>
         }
       </div>
       <Controls part={part}/>
     </header>
-    <Tune part={part} span={@span}/>
+    <Tune part={part} phrase={@phrase}/>
     if @length > 1 and part.arm.family % @length == 0 {
       <p class="hint drone">
         "The melody's {@length} notes go evenly into {part.arm.family}, so every seed here is the same."
@@ -79,10 +79,10 @@ view Controls(part: Part) {
   </div>
 }
 
-view Tune(part: Part, span: Span?) {
-  live tune = span.map(present => garden.flower.tune_along(present)) else []
-  live sounding = if span is some(present) and lights.playhead(part, present) is some(flash) {
-    some(present.place_of(flash.pluck.seed) % @tune.size)
+view Tune(part: Part, phrase: Span?) {
+  live tune = phrase.map(it => garden.flower.tune_along(it)) else []
+  live sounding = if phrase is some(it) and lights.last_heard_in(part, it) is some(flash) {
+    some(it.index_of(flash.pluck.seed) % @tune.size)
   } else {
     none
   }
@@ -100,7 +100,7 @@ view Tune(part: Part, span: Span?) {
         room={if part.path is :whole { 0 } else { @longest }}
       />
     </div>
-    if span is none {
+    if phrase is none {
       <p class="hint silence">"It's silent, since none of its seeds is a neighbor of the next."</p>
     }
   </div>

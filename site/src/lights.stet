@@ -37,21 +37,20 @@ pub fn forget_all_but(seats: [Seat]) {
 // What a part last played, unless it has moved to another arm or path since.
 fn last_heard(part: Part) -> Flash? {
   flash = try @latest.get(part.seat)
-  played = flash.pluck.part
-  if played.arm == part.arm and played.path == part.path { flash } else { none }
+  if part.has_arm_and_path_of(flash.pluck.part) { flash } else { none }
 }
 
 // The phrase that a part is on, as it is at the present angle and length.
-pub fn span(part: Part) -> Span? {
+pub fn phrase_of(part: Part) -> Span? {
   seed = last_heard(part)?.pluck.seed else part.arm.first
   arm = Arm.through(seed, part.arm.family)
   band.phrase_length.phrase_of(try part.path.span(garden.flower, arm))
 }
 
 // What a part last played, unless a new angle or length has left that seed out of its phrase.
-pub fn playhead(part: Part, present: Span) -> Flash? {
+pub fn last_heard_in(part: Part, phrase: Span) -> Flash? {
   flash = try last_heard(part)
-  if present.has(flash.pluck.seed) { flash } else { none }
+  if phrase.has(flash.pluck.seed) { flash } else { none }
 }
 
 fn catch_up() {

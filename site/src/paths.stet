@@ -1,7 +1,7 @@
 // The paths that a player can take through the flower.
 import ./arms { Arm }
 import ./phrases { PhraseLength, reaches }
-import ./seeds { Seed }
+import ./seeds { Seed, seed_count }
 import ./spans { Span, innermost, outermost }
 import ./spirals
 import ./stretches
@@ -55,7 +55,29 @@ pub spec fn is_in_phrase(
     and reaches(length, own.family, innermost(stretch), seed)
 }
 
-// README.md's rule for the two paths that follow stretches.
+// README.md's rule for the next seed, on each of the paths.
+pub spec fn next_by_rule(
+  flower: Sunflower,
+  path: Path,
+  own: Arm,
+  last: Seed?,
+  length: PhraseLength,
+) -> Int? {
+  if path is :whole { return next_on_whole_arm(own, last, length) }
+  next_on_stretches(flower, own, last, length, path is :round)
+}
+
+// A player moves outward by exactly their family's count. They go to the center only from the rim
+// or the end of their phrase, or when they start afresh.
+spec fn next_on_whole_arm(own: Arm, last: Seed?, length: PhraseLength) -> Int {
+  Arm { family, first } = own
+  seed = last else return first
+  next = seed + family
+  if next < seed_count and reaches(length, family, first, next) { next } else { first }
+}
+
+// A player follows a stretch outward. At the end of their phrase they start it again, or go round
+// to the next.
 spec fn next_on_stretches(
   flower: Sunflower,
   own: Arm,
@@ -87,10 +109,7 @@ pub fn Path.next_seed(
 ) -> Seed? {
   proved require self is :round or if last is some(seed) { own.has(seed) }
   claim (result is none) == (@span(flower, own) is none)
-  claim if self is not :whole {
-    result == next_on_stretches(flower, own, last, length, self is :round)
-  }
-
+  claim result == next_by_rule(flower, self, own, last, length)
   claim if self is not :whole and result is some(next) { is_in_sight(flower, own, last, next) }
   claim if result is some(next) { is_in_phrase(flower, self, own, length, next) }
 

@@ -1,29 +1,25 @@
-// The playheads, which run along the chosen arms.
-import ./arms { Arm }
+// Where each player has got to, and what they pluck on each tick.
 import ./ensemble { Part, Seat }
 import ./notes { Note }
-import ./paths { Path }
-import ./phrases { PhraseLength, reaches }
+import ./paths
+import ./phrases { PhraseLength }
 import ./rhythms { Rhythm }
-import ./seeds { Seed, seed_count }
+import ./seeds { Seed }
 import ./sunflower { Sunflower }
 
 pub data Pluck { part: Part, seed: Seed, note: Note }
 
-// How many seeds out along its arm the pluck is.
-pub fn Pluck.step(self) -> Int { @seed / @part.arm.family }
-
-// This is the seed that a player last plucked, and the arm and path that were theirs then.
-type Playhead { arm: Arm, path: Path, seed: Seed }
-  claim @path is :round or @arm.has(@seed)
+// A player's place is the seed that they last plucked, with the part that was theirs then.
+type Place { part: Part, seed: Seed }
+  claim @part.path is :round or @part.arm.has(@seed)
 
 // Whether a player keeps their place now that they have this part. On the whole arm it waits for
 // them, in case they're regrouped back again before their next note.
-fn Playhead.is_kept_by(self, part: Part) -> Bool {
-  @path == part.path and (@arm == part.arm or @path is :whole)
+fn Place.is_kept_by(self, part: Part) -> Bool {
+  part.has_arm_and_path_of(@part) or (part.path is :whole and @part.path is :whole)
 }
 
-pub type Performance { tick: Int = 0, playheads: Map<Seat, Playhead> = Map() }
+pub type Performance { tick: Int = 0, places: Map<Seat, Place> = Map() }
 
 pub fn Performance.new() -> Performance {
   claim every part: Part { result.last_seed(part) is none }
@@ -33,66 +29,63 @@ pub fn Performance.new() -> Performance {
 
 // The seed that a part last played, or none if it's to start afresh.
 pub spec fn Performance.last_seed(self, part: Part) -> Seed? {
-  last = try @playheads.get(part.seat)
-  if last.arm == part.arm and last.path == part.path { last.seed } else { none }
+  last = try @places.get(part.seat)
+  if last.part.arm == part.arm and last.part.path == part.path { last.seed } else { none }
 }
 
-pub fn Performance.seats_with_places(self) -> List<Seat> { @playheads.keys() }
+pub fn Performance.seats_with_places(self) -> List<Seat> { @places.keys() }
 
-// On the whole arm, a playhead moves outward by exactly its family's count. It goes to the center
-// only from the rim or the end of its phrase, or when it's new to the arm.
+// The seed that a part is to play next, by the rule for its path.
 pub spec fn Performance.next_seed(
   self,
   flower: Sunflower,
   part: Part,
   length: PhraseLength,
 ) -> Int? {
-  if part.path is not :whole {
-    return part.path.next_seed(flower, part.arm, @last_seed(part), length)
-  }
+  // This passes on what Path.next_seed claims of that seed, such as that it's in the phrase.
+  claim result == part.path.next_seed(flower, part.arm, @last_seed(part), length)
 
-  Arm { family, first } = part.arm
-  last = @last_seed(part) else return first
-  next = last + family
-  if next < seed_count and reaches(length, family, first, next) { next } else { first }
+  paths.next_by_rule(flower, part.path, part.arm, @last_seed(part), length)
 }
 
 // Whoever next takes an empty seat starts afresh, even on the same arm. So does a player who
 // changes paths, even if they change back before their next note.
 pub fn Performance.forget_all_but(edit self, parts: [Part]) {
   claim every seat: Seat {
-    before = (old @playheads).get(seat)
+    before = (old @places).get(seat)
     is_kept = before is some(last) and any part in parts {
-      part.seat == seat and part.path == last.path and (part.path is :whole or part.arm == last.arm)
+      part.seat == seat
+        and part.path == last.part.path
+        and (part.path is :whole or part.arm == last.part.arm)
     }
 
-    @playheads.get(seat) == if is_kept { before } else { none }
+    @places.get(seat) == if is_kept { before } else { none }
   }
 
   claim @tick == old @tick
 
-  @playheads.retain((seat, last) => parts.any(part => part.seat == seat and last.is_kept_by(part)))
+  @places.retain((seat, last) => parts.any(part => part.seat == seat and last.is_kept_by(part)))
 }
 
-// Moves one part's playhead on to its next seed. If there's none, the part loses its place.
-fn Performance.step(edit self, flower: Sunflower, part: Part, length: PhraseLength) -> Seed? {
+// Moves one player on to their next seed. If there's none, they lose their place.
+fn Performance.move_on(edit self, flower: Sunflower, part: Part, length: PhraseLength) -> Seed? {
   claim result == (old self).next_seed(flower, part, length)
   claim if result is some(seed) { part.path is :round or part.arm.has(seed) }
   claim (result is none) == (part.path.span(flower, part.arm) is none)
   claim @last_seed(part) == result
   claim every seat: Seat {
-    seat == part.seat or @playheads.get(seat) == (old @playheads).get(seat)
+    seat == part.seat or @places.get(seat) == (old @places).get(seat)
   }
 
-  before: Seed? = match @playheads.get(part.seat) {
-    some(last) if last.arm == part.arm and last.path == part.path => last.seed
+  before: Seed? = match @places.get(part.seat) {
+    some(last) if part.has_arm_and_path_of(last.part) => last.seed
     else => none
   }
 
   next = part.path.next_seed(flower, part.arm, before, length)
   match next {
-    some(seed) => @playheads[part.seat] = Playhead { arm: part.arm, path: part.path, seed }
-    none => _ = @playheads.swap_remove(part.seat)
+    some(seed) => @places[part.seat] = Place { part, seed }
+    none => _ = @places.swap_remove(part.seat)
   }
 
   next
@@ -121,7 +114,6 @@ pub fn Performance.advance(
   }
 
   // Who plucks, and on which tick, has nothing to do with the phrase length.
-  claim result.size == parts.count(part => has_pluck(flower, part, rhythm, old @tick))
   claim result.map(pluck => pluck.part)
     == parts.filter(part => has_pluck(flower, part, rhythm, old @tick))
   claim @tick == old @tick + 1
@@ -139,10 +131,10 @@ pub fn Performance.advance(
     }
   }
 
-  // No other playhead moves without a pluck, so no seed is passed over in silence.
+  // Nobody else moves without a pluck, so no seed is passed over in silence.
   claim every seat: Seat {
     is_due = any part in parts { part.seat == seat and rhythm.is_due(part.arm, old @tick) }
-    is_due or @playheads.get(seat) == (old @playheads).get(seat)
+    is_due or @places.get(seat) == (old @places).get(seat)
   }
 
   tick = @tick
@@ -154,7 +146,6 @@ pub fn Performance.advance(
         and @last_seed(pluck.part) == pluck.seed
     }
 
-    invariant plucks.size == parts[..at].count(done => has_pluck(flower, done, rhythm, tick))
     invariant plucks.map(pluck => pluck.part)
       == parts[..at].filter(done => has_pluck(flower, done, rhythm, tick))
     invariant every done in parts[..at] {
@@ -164,11 +155,11 @@ pub fn Performance.advance(
     }
 
     invariant every later in at..parts.size {
-      @playheads.get(parts[later].seat) == (old @playheads).get(parts[later].seat)
+      @places.get(parts[later].seat) == (old @places).get(parts[later].seat)
     }
 
     if not rhythm.is_due(part.arm, tick) { continue }
-    seed = @step(flower, part, length) else continue
+    seed = @move_on(flower, part, length) else continue
     plucks.push(Pluck { part, seed, note: flower.note(seed) })
   }
 

@@ -1,5 +1,7 @@
 import ./angles
+import ./arms { Arm }
 import ./melody
+import ./paths { Path }
 
 const scale = Sunflower(melody.parse("C D E F G A B"), angles.golden)
 const harp = Part { seat: :sky, instrument: :harp, arm: Arm { family: 13, first: 2 }, path: :whole }

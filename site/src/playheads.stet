@@ -10,8 +10,9 @@ pub view Playheads() {
     <Glow flash={flash}/>
   }
   for part in band.parts {
-    if lights.span(part) is some(span) and lights.playhead(part, span) is some(flash) {
-      <Playhead flash={flash} span={span}/>
+    if lights.phrase_of(part) is some(phrase)
+        and lights.last_heard_in(part, phrase) is some(flash) {
+      <Playhead flash={flash} phrase={phrase}/>
     }
   }
 }
@@ -31,11 +32,13 @@ view Glow(flash: Flash) {
   </g>
 }
 
-// A playhead glides along its span, and reaches each seed as that's plucked. It rests on the last.
-view Playhead(flash: Flash, span: Span) {
-  live next = span.after(flash.pluck.seed)
+// A playhead glides along its phrase, and reaches each seed as that's plucked. It rests on the
+// last.
+view Playhead(flash: Flash, phrase: Span) {
+  live next = phrase.after(flash.pluck.seed)
   live glide = if @next is none { 0.0 } else { min(1.0, (lights.now - flash.at) / flash.seconds) }
-  live point = drawing.along(span.arm, garden.flower.angle, F64(flash.pluck.step()) + @glide)
+  live steps = F64(phrase.arm.step_of(flash.pluck.seed)) + @glide
+  live point = drawing.along(phrase.arm, garden.flower.angle, @steps)
 
   // In a pause it comes to rest over its next seed, which mustn't seem to have another's note.
   live note = if @next is some(seed) and lights.now >= flash.at + flash.seconds {

@@ -1,5 +1,5 @@
-// How far the page's playheads have got. This is kept out of playback.stet, so that they can be
-// moved only by the functions here.
+// The places of the page's players. This is kept out of playback.stet, so that they can be moved
+// only by the functions here.
 import ./band
 import ./ensemble { Part }
 import ./garden
@@ -12,8 +12,8 @@ pub live seats_with_places = @so_far.seats_with_places()
 pub fn rewind() { @so_far = Performance() }
 
 pub fn advance(rhythm: Rhythm) -> List<Pluck> {
-  // A tick leaves each playhead on the seed that it plucked, or else where it was, unless its
-  // player has nothing to play.
+  // A tick leaves each player on the seed that they plucked, or else where they were, unless
+  // they have nothing to play.
   claim every pluck in result { @so_far.last_seed(pluck.part) == pluck.seed }
   claim every part: Part {
     has_played = any pluck in result { pluck.part.seat == part.seat }

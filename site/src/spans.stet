@@ -21,11 +21,11 @@ pub fn Span.first(self) -> Seed {
 pub fn Span.has(self, seed: Seed) -> Bool {
   claim result == (@arm.has(seed) and innermost(self) <= seed <= outermost(self))
 
-  @arm.has(seed) and @inner <= seed / @arm.family <= @outer
+  @arm.has(seed) and @inner <= @arm.step_of(seed) <= @outer
 }
 
 // How many of the span's seeds come before this one.
-pub fn Span.place_of(self, seed: Seed) -> Int { seed / @arm.family - @inner }
+pub fn Span.index_of(self, seed: Seed) -> Int { @arm.step_of(seed) - @inner }
 
 // The next seed outward, if that and this one are both in the span.
 pub fn Span.after(self, seed: Seed) -> Seed? {

@@ -11,17 +11,17 @@ import ./spans { Span }
 // The curves all come first, so that none is drawn across another arm's notes.
 pub view Trails() {
   for part in band.parts {
-    span = lights.span(part) else continue
+    phrase = lights.phrase_of(part) else continue
     <path
       class="curve"
       style.--seat={part.seat.color}
-      d={drawing.curve(span, garden.flower.angle)}
+      d={drawing.curve(phrase, garden.flower.angle)}
     />
   }
   for part in band.parts {
-    span = lights.span(part) else continue
+    phrase = lights.phrase_of(part) else continue
     <g class="trail" style.--seat={part.seat.color} data-arm={part.arm.title()}>
-      <Beads span={span}/>
+      <Beads span={phrase}/>
     </g>
   }
   if pointing.arm is some(arm) {
