@@ -7,13 +7,13 @@ import ./angle_panel { AnglePanel }
 import ./copy_link { CopyLink }
 import ./ensemble_panel { EnsemblePanel }
 import ./garden
-import ./keys
 import ./melody_panel { MelodyPanel }
 import ./opening
 import ./performance { Performance }
 import ./playback
 import ./picture { Caption, Picture }
 import ./progress
+import ./shortcuts
 import ./spiral_panel { SpiralPanel }
 import ./sunflower { Sunflower }
 import ./writing
@@ -42,7 +42,7 @@ claim never uses progress.rewind except [RewindButton]
 claim never uses your_melodies.store except [your_melodies.merge_with_stored]
 
 view Page() {
-  <main class="dark" on.keydown={keys.press(event)}>
+  <main class="dark" on.keydown={shortcuts.press(event)}>
     <header>
       <h1>"Sunflower Spiral Player"</h1>
       <p>"Plant one melody, seed by seed, and hear the other tunes that its spirals find."</p>
@@ -51,7 +51,7 @@ view Page() {
     <div class="planting">
       <MelodyPanel/>
       <AnglePanel/>
-      <footer class="row"><CopyLink/><keys.Legend/></footer>
+      <footer class="row"><CopyLink/><shortcuts.Legend/></footer>
     </div>
     <div class="playing"><SpiralPanel/><EnsemblePanel/></div>
     <toasts.ToastList/>

@@ -1,9 +1,9 @@
 // The controls for the melody.
 import ./garden
-import ./keyboard { Keyboard }
 import ./melody { Preset }
 import ./note_row { NoteRow }
 import ./notes { Note }
+import ./piano { Piano }
 import ./playback
 import ./undoing
 import ./writing
@@ -27,7 +27,7 @@ pub view MelodyPanel() {
   <section class="panel melody" aria-labelledby="melody-title">
     <h2 id="melody-title">"Plant a melody"</h2>
     <Presets/>
-    <Keyboard disabled={@is_full} on.press={play_in(value)}/>
+    <Piano disabled={@is_full} on.press={play_in(value)}/>
     <div class="edits">
       <button class="ghost small" disabled={@is_full} on.click={writing.add_note(:rest)}>
         "Add a rest"

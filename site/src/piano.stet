@@ -2,11 +2,11 @@
 import ./melody
 import ./notes { Note }
 
-const keys = melody.parse("G3 G#3 A3 Bb3 B3 C C# D Eb E F F# G G# A Bb B C5")
+const key_notes = melody.parse("G3 G#3 A3 Bb3 B3 C C# D Eb E F F# G G# A Bb B C5")
 
-pub view Keyboard(disabled: Bool, on.press: Note) {
+pub view Piano(disabled: Bool, on.press: Note) {
   <div class="keyboard" role="group" aria-label="Piano keys">
-    for i, note in keys key i {
+    for i, note in key_notes key i {
       <button
         class="plain"
         class.black={is_black(note)}
