@@ -57,22 +57,25 @@ view AngleField() {
     turning.set_draft(if @past.admit(input, @text, typed) { typed } else { none })
   }
 
-  // The browser sends no change for the text that the field began with, even after a drag.
   <input
     aria-label="Angle in degrees"
     inputmode="decimal"
     autocomplete="off"
     value={@text}
-    on.focus={turning.set_held(true)}
+    on.input={take_input(event.handle, value)}
+    // The browser sends a change when what's been typed is confirmed, as by Shift and Enter.
+    on.change={turning.enter_draft()}
+    // It sends none for the text that the field began with, even if a drag has turned the flower
+    // since. So Enter and leaving the field enter the draft too.
+    on.keydown.enter={turning.enter_draft()}
     on.blur={
       turning.enter_draft()
       turning.set_held(false)
     }
+    // Tabbing through only holds a drift until the blur. A click or any typing ends it.
+    on.focus={turning.set_held(true)}
     on.click={turning.set_drifting(false)}
     on.beforeinput={turning.set_drifting(false)}
-    on.input={take_input(event.handle, value)}
-    on.keydown.enter={turning.enter_draft()}
-    on.change={turning.enter_draft()}
   />
 }
 

@@ -1,3 +1,4 @@
+/* It has the focus only after a card is removed, and is no control, so it shows no ring. */
 section {
   outline: none;
 }

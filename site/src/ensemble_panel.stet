@@ -11,6 +11,8 @@ import ./spans { Span }
 import ./strings { Instrument }
 
 pub view EnsemblePanel() {
+  // The tabindex lets this take the focus when a card is removed with the focus in it. Otherwise a
+  // screen reader could lose its place.
   <section class="panel" aria-labelledby="ensemble-title" tabindex="-1">
     <h2 id="ensemble-title">"Hear what they find"</h2>
     if band.parts.is_empty() {
@@ -81,27 +83,31 @@ view Controls(part: Part) {
 
 view Tune(part: Part, phrase: Span?) {
   live tune = phrase.map(it => garden.flower.tune_along(it)) else []
-  live sounding = if phrase is some(it) and lights.last_heard_in(part, it) is some(flash) {
-    some(it.index_of(flash.pluck.seed) % @tune.size)
-  } else {
-    none
-  }
-
-  // No phrase has a longer tune than the one that begins at the family's first seed.
-  live first_arm = Span.whole(Arm { ..part.arm, first: 0 })
-  live longest = garden.flower.tune_along(band.phrase_length.phrase_of(@first_arm)).size
+  live lit = lit_note(part, phrase, @tune.size)
+  live room = room_to_keep(part)
 
   <div class="tune">
     <div>
-      <NoteRow
-        label="Its tune"
-        tune={@tune}
-        sounding={@sounding}
-        room={if part.path is :whole { 0 } else { @longest }}
-      />
+      <NoteRow label="Its tune" tune={@tune} sounding={@lit} room={@room}/>
     </div>
     if phrase is none {
       <p class="hint silence">"It's silent, since none of its seeds is a neighbor of the next."</p>
     }
   </div>
+}
+
+// Which of the tune's notes was last heard. A phrase may go through its tune more than once.
+fn lit_note(part: Part, phrase: Span?, tune_size: Int) -> Int? {
+  shown = try phrase
+  flash = try lights.last_heard_in(part, shown)
+  shown.index_of(flash.pluck.seed) % tune_size
+}
+
+// How many notes a card keeps room for, so that no stretch changes its height.
+fn room_to_keep(part: Part) -> Int {
+  if part.path is :whole { return 0 }
+
+  // No phrase has a longer tune than the one that begins at the family's first seed.
+  first_arm = Span.whole(Arm { ..part.arm, first: 0 })
+  garden.flower.tune_along(band.phrase_length.phrase_of(first_arm)).size
 }

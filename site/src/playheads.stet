@@ -25,7 +25,7 @@ view Glow(flash: Flash) {
     class="glow"
     style.--seat={flash.pluck.part.seat.color}
     opacity={(1.0 - @age).powi(2)}
-    transform="translate({@point.x.round_to(2)} {@point.y.round_to(2)})"
+    transform="translate({drawing.coordinates(@point)})"
   >
     <circle class="ripple" r={0.9 + 2.4 * @age.sqrt()}/>
     <circle class="core" r="0.85"/>
@@ -51,7 +51,7 @@ view Playhead(flash: Flash, phrase: Span) {
     class="playhead"
     style.--seat={flash.pluck.part.seat.color}
     data-arm={flash.pluck.part.arm.title()}
-    transform="translate({@point.x.round_to(2)} {@point.y.round_to(2)})"
+    transform="translate({drawing.coordinates(@point)})"
   >
     <NameTag name={@note.short_title()}/>
   </g>

@@ -46,7 +46,7 @@ view Bead(seed: Seed) {
   <g
     class="bead"
     class.rest={@note is :rest}
-    transform="translate({@point.x.round_to(2)} {@point.y.round_to(2)}) scale({@scale})"
+    transform="translate({drawing.coordinates(@point)}) scale({@scale})"
   >
     <circle r="10.5"/>
     <text y="4.3">{@note.symbol()}</text>
